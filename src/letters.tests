@@ -1,0 +1,25 @@
+test "case, accents, spaces and punctuation don't count" {
+  expect spell(letters_of("Café au-lait, ma'am!")) == "CAFEAULAITMAAM"
+  expect spell(letters_of("cafe\u{301}")) == "CAFE"
+  expect spell(letters_of("Straße 10")) == "STRASSE10"
+  expect letters_of("?! …").is_empty()
+}
+
+test "an anagram counts repeated letters" {
+  expect is_anagram(letters_of("dirty room"), letters_of("dormitory"))
+  expect not is_anagram(letters_of("tool"), letters_of("toll"))
+  expect not is_anagram(letters_of("lot"), letters_of("loot"))
+  expect not is_anagram(letters_of("loot"), letters_of("lot"))
+}
+
+test "each letter crosses off only one like it" {
+  expect spell(left_over(letters_of("banana"), letters_of("anx"))) == "BANA"
+}
+
+type FewLetters = List<Letter>
+type Letter = Char where it is 'A'..='C'
+
+test "anagrams are the same once they're sorted" (fodder: FewLetters, made: FewLetters) {
+  expect is_anagram(fodder, made) == (fodder.sorted() == made.sorted())
+  expect is_anagram(fodder, fodder.sorted())
+}
