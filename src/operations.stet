@@ -1,0 +1,84 @@
+// The operations of wordplay, and the letters that each can make from the letters of its parts.
+import ./letters { Letters, is_anagram }
+
+// With a free operation, the letters are the writer's choice, so they're checked and not worked
+// out.
+pub table Operation | is_free: Bool {
+  literal           | true
+  synonym           | true
+  abbreviation      | true
+  anagram           | true
+  join              | false
+  reverse           | false
+  insert            | false
+  delete            | false
+  behead            | false
+  curtail           | false
+}
+
+// The rules of wordplay: whether an operation can turn `inputs` into `made`. The first three have
+// no inputs, and their letters are checked against the clue or the word list instead.
+pub spec fn follows(operation: Operation, inputs: [Letters], made: [Char]) -> Bool {
+  made.size > 0 and match operation {
+    :literal | :synonym | :abbreviation => inputs.size == 0
+    :anagram => inputs is [fodder] and has_same_letters(fodder, made)
+    :join => made == inputs.flat_map(input => input)
+    :reverse => inputs is [word] and made == word.reversed()
+    :insert => inputs is [inner, outer] and is_insertion(inner, outer, made)
+    :delete => inputs is [removed, whole] and is_deletion(removed, whole, made)
+    :behead => inputs is [word] and word.size > 0 and made == word[1..]
+    :curtail => inputs is [word] and word.size > 0 and made == word[..word.size - 1]
+  }
+}
+
+pub spec fn has_same_letters(fodder: [Char], made: [Char]) -> Bool {
+  every letter: Char { fodder.count_of(letter) == made.count_of(letter) }
+}
+
+// At least one of the container's letters is on each side.
+pub spec fn is_insertion(inner: [Char], outer: [Char], made: [Char]) -> Bool {
+  any at in 1..outer.size { made == outer[..at] + inner + outer[at..] }
+}
+
+pub spec fn is_deletion(removed: [Char], whole: [Char], made: [Char]) -> Bool {
+  any at in 0..=made.size { whole == made[..at] + removed + made[at..] }
+}
+
+// Returns all that an operation can make from `inputs`, or only `wanted` if that's given. A free
+// operation makes nothing until it's told what is wanted.
+pub fn results(operation: Operation, inputs: [Letters], wanted: Letters?) -> List<Letters> {
+  candidates(operation, inputs, wanted)
+    .filter(made => not made.is_empty() and (wanted is none or wanted == made))
+}
+
+fn candidates(operation: Operation, inputs: [Letters], wanted: Letters?) -> List<Letters> {
+  match (operation, inputs, wanted) {
+    (:literal | :synonym | :abbreviation, [], some(made)) => [made]
+    (:anagram, [fodder], some(made)) if is_anagram(fodder, made) => [made]
+    (:join, _, _) => [inputs.flat_map(input => input)]
+    (:reverse, [word], _) => [word.reversed()]
+    (:insert, [inner, outer], _) => insertions(inner, outer)
+    (:delete, [removed, whole], _) => deletions(removed, whole)
+    (:behead, [word], _) if word.size > 0 => [copy word[1..]]
+    (:curtail, [word], _) if word.size > 0 => [copy word[..word.size - 1]]
+    else => []
+  }
+}
+
+// Returns the result for each position inside `outer`, from left to right.
+pub fn insertions(inner: [Char], outer: [Char]) -> List<Letters> {
+  var found = List<Letters>()
+  for at in 1..outer.size { found.push(outer[..at] + inner + outer[at..]) }
+  found
+}
+
+// Returns the result for each place where `removed` appears in `whole`, from left to right.
+pub fn deletions(removed: [Char], whole: [Char]) -> List<Letters> {
+  var found = List<Letters>()
+  for at in 0..=whole.size - removed.size {
+    end = at + removed.size
+    if whole[at..end] == removed { found.push(whole[..at] + whole[end..]) }
+  }
+
+  found
+}
