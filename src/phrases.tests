@@ -1,0 +1,19 @@
+fn keys_of(text: Str) -> Text { Phrase(text).keys().join(" ") }
+
+test "words are compared without case, accents or punctuation" {
+  expect keys_of("“Café, perhaps?” — No!") == "CAFE PERHAPS NO"
+  expect keys_of("cre\u{300}me bru\u{ad}lée") == "CREME BRULEE"
+  expect keys_of(" ... ") == ""
+}
+
+test "hyphens and apostrophes end a word" {
+  expect keys_of(each("Sailor's half-cut", "sailor’s half cut")) == "SAILOR S HALF CUT"
+}
+
+test "numbers and symbols are words" { expect keys_of("£10 for R&B") == "£ 10 FOR R & B" }
+
+test "each word's place in the text holds just that word" (text: Text) {
+  for word in Phrase(text).words {
+    expect Phrase(text[word.start..word.end]).keys() == [word.key]
+  }
+}
