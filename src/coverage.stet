@@ -1,0 +1,100 @@
+// Finds which of a clue's words the quotations use. Words are given by their keys.
+
+// The words from `start` up to `end`, which isn't included.
+pub data Span { start: Size, end: Size }
+
+pub data Coverage {
+  unused: List<Size>,  // Both lists hold the positions of words in the clue.
+  reused: List<Size>,
+}
+
+// A quotation that isn't in the clue uses none of its words.
+pub fn coverage(clue: [Text], quotes: [List<Text>]) -> Coverage {
+  // Long quotations go first, since they have the fewest places to go.
+  found = quotes.filter(quote => appears_in(clue, quote)).sorted_by(quote => -quote.size)
+  tally(clue.size, place(clue, found))
+}
+
+pub fn appears_in(clue: [Text], quote: [Text]) -> Bool { not occurrences(clue, quote).is_empty() }
+
+fn occurrences(clue: [Text], quote: [Text]) -> List<Span> {
+  var found = List<Span>()
+  for start in 0..=clue.size - quote.size {
+    end = start + quote.size
+    if clue[start..end] == quote { found.push(Span { start, end }) }
+  }
+
+  found
+}
+
+fn tally(word_count: Size, spans: [Span]) -> Coverage {
+  var unused = List<Size>(), reused = List<Size>()
+  for at in 0..word_count {
+    times = spans.count(span => span.start <= at < span.end)
+    if times == 0 { unused.push(at) }
+    if times > 1 { reused.push(at) }
+  }
+
+  Coverage { unused, reused }
+}
+
+// A choice of places for the first few quotations.
+type Layout {
+  spans: List<Span>,
+  times_used: List<Int>,  // This has an entry for each word of the clue.
+  least_unused: Int,      // However the other quotations are placed, this many words stay unused.
+  crowding: Int,          // How often a quotation has landed on a word that was already used.
+}
+
+// Gives each quotation a place in the clue, so that as few words as possible are left unused. A
+// word may appear twice in a clue, so taking the first match could blame workings that are right.
+//
+// This is a best-first search. `least_unused` is exact once every quotation is placed, and is never
+// too high before that, so the first complete layout to come out of the heap is a best one.
+fn place(clue: [Text], quotes: [List<Text>]) -> List<Span> {
+  start = Layout { spans: [], times_used: List.filled(clue.size, 0), least_unused: 0, crowding: 0 }
+  var layouts = Heap<Layout>(), seen = Set<List<Int>>()
+  layouts.push(start, is_more_promising)
+  loop {
+    layout = layouts.pop(is_more_promising) else panic("every quotation appears in the clue")
+    placed = layout.spans.size
+    if placed == quotes.size { return layout.spans }
+
+    for span in occurrences(clue, quotes[placed]) {
+      next = layout.extended(span, clue, quotes[placed + 1..])
+      if seen.add(next.times_used) { layouts.push(next, is_more_promising) }
+    }
+  }
+}
+
+fn is_more_promising(layout: Layout, other: Layout) -> Bool { layout.rank() < other.rank() }
+
+// Between equals, the layout that's furthest along goes first, and then the leftmost.
+fn Layout.rank(self) -> (Int, Int, Int, Int) {
+  (@least_unused, -@spans.size, @crowding, @spans.last()?.start else 0)
+}
+
+fn Layout.extended(self, span: Span, clue: [Text], remaining: [List<Text>]) -> Layout {
+  var times_used = @times_used, crowding = @crowding
+  for at in span.start..span.end {
+    crowding += times_used[at]
+    times_used[at] += 1
+  }
+
+  least_unused = unused_at_best(clue, times_used, remaining)
+  Layout { spans: @spans + [span], times_used, least_unused, crowding }
+}
+
+// Counts the words that would stay unused even if each remaining word could be placed on its own.
+fn unused_at_best(clue: [Text], times_used: [Int], remaining: [List<Text>]) -> Int {
+  var spare = Map<Str, Int>()
+  for at, word in clue {
+    if times_used[at] == 0 { spare.increment(word) }
+  }
+
+  for quote in remaining {
+    for word in quote { spare.get_or_insert(word, 0) -= 1 }
+  }
+
+  spare.values().sum(count => max(count, 0))
+}
