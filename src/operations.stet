@@ -16,8 +16,11 @@ pub table Operation | is_free: Bool {
   curtail           | false
 }
 
-// The rules of wordplay: whether an operation can turn `inputs` into `made`. The first three have
-// no inputs, and their letters are checked against the clue or the word list instead.
+// Whether it takes its letters from the clue or the word list, and not from other steps.
+pub fn Operation.is_source(self) -> Bool { self is :literal | :synonym | :abbreviation }
+
+// The rules of wordplay: whether an operation can turn `inputs` into `made`. A source has no
+// inputs, and its letters are checked against the clue or the word list instead.
 pub spec fn follows(operation: Operation, inputs: [Letters], made: [Char]) -> Bool {
   made.size > 0 and match operation {
     :literal | :synonym | :abbreviation => inputs.size == 0
