@@ -1,0 +1,158 @@
+import scan
+import ./letters { letters_of, spell }
+
+// Returns the letters of each step, innermost first, or else where the solver got stuck.
+fn solved(text: Str, answer: Str) -> Text {
+  var input = scan.new(text)
+  step = workings.read_step(edit input)
+  worked = solve(step, letters_of(answer)) catch stuck {
+    return match stuck {
+      :dead_end(dead_end) => "dead end at {dead_end.step.operation.name}"
+      :other_answer(letters) => "makes {spell(letters)}"
+      :unstated(free) => "unstated {free.operation.name}"
+    }
+  }
+
+  worked.in_order().map(each_step => spell(each_step.letters)).join(" ")
+}
+
+test "a reversal inside an insertion" {
+  text = `[insert "in" [reverse "back" [literal "on"]] into [synonym "animal" = CAT]]`
+  expect solved(text, "CANOT") == "ON NO CAT CANOT"
+  expect solved(text, each("NOCAT", "CATNO", "CAONT")) == "dead end at insert"
+}
+
+test "a later step decides where an inner insertion goes" {
+  inner = `[insert "in" [literal "x"] into [literal "abcd"]]`
+  expect solved(`[reverse "up" ` + inner + "]", "DXCBA") == "X ABCD ABCXD DXCBA"
+  expect solved(`[delete "no" [literal "bx"] from ` + inner + "]", "ACD") == "BX X ABCD ABXCD ACD"
+  expect solved("[join " + inner + inner + "]", "ABCXD AXBCD")
+    == "X ABCD ABCXD X ABCD AXBCD ABCXDAXBCD"
+}
+
+test "a later step decides which letters an inner deletion takes" {
+  text = `[behead "topless" [delete "no" [literal "a"] from [literal "banana"]]]`
+  expect solved(text, "ANAN") == "A BANANA BANAN ANAN"
+}
+
+test "what a step says that it makes is binding" {
+  text = `[reverse "up" [insert "in" [literal "x"] into [literal "abc"] = AXBC]]`
+  expect solved(text, "CBXA") == "X ABC AXBC CBXA"
+  expect solved(text, "CXBA") == "dead end at reverse"
+  expect solved(`[reverse "up" [literal "rats"] = STAR]`, "TSAR") == "makes STAR"
+}
+
+test "only the outermost anagram can leave its letters to the answer" {
+  expect solved(`[anagram "mad" [literal "rats"]]`, "TSAR") == "RATS TSAR"
+  expect solved(`[behead "topless" [anagram "mad" [literal "rats"]]]`, "TAR") == "unstated anagram"
+  expect solved(`[behead "topless" [anagram "mad" [literal "rats"] = STAR]]`, "TAR")
+    == "RATS STAR TAR"
+  expect solved(`[behead "topless" [anagram "mad" [literal "rats"] = TTAR]]`, "TAR")
+    == "dead end at anagram"
+}
+
+// The model below works on plain text, and shares nothing with the solver.
+table Piece | text: Str {
+  a         | "A"
+  b         | "B"
+  ab        | "AB"
+  aba       | "ABA"
+  bba       | "BBA"
+}
+
+type Move = push(Piece) | join | reverse | insert | delete | behead | curtail | anagram
+type Moves = List<Move> where it.size <= 8
+data Model { workings: Text, makes: Set<Text> }
+
+fn piece_model(piece: Piece) -> Model {
+  Model { workings: "[literal \"{piece.text}\"]", makes: Set.of(["{piece.text}"]) }
+}
+
+fn unary_model(name: Str, part: Model, change: fn(Str) -> Text) -> Model {
+  makes = part.makes.map(word => change(word)).filter(word => word != "")
+  Model { workings: "[{name} \"x\" {part.workings}]", makes: Set.of(makes) }
+}
+
+// Sorts the letters of the last word that the part can make.
+fn anagram_model(part: Model) -> Model {
+  word = part.makes.keys().last() else return part
+  sorted = word.bytes.sorted().utf8_lossy()
+  Model { workings: "[anagram \"x\" {part.workings} = {sorted}]", makes: Set.of([sorted]) }
+}
+
+// `change` says what the step can make by cutting the second part into `left` and `right`.
+fn binary_model(
+  name: Str,
+  keyword: Str,
+  first: Model,
+  second: Model,
+  change: fn(Str, Str, Str) -> Text?,
+) -> Model {
+  var makes = Set<Text>()
+  for one in first.makes {
+    for other in second.makes {
+      for at in 0..=other.size {
+        if change(one, other[..at], other[at..]) is some(made) and made != "" {
+          _ = makes.add(made)
+        }
+      }
+    }
+  }
+
+  Model { workings: "[{name} \"x\" {first.workings} {keyword} {second.workings}]", makes }
+}
+
+// Runs the moves on a stack of models, where a missing part is the piece AB.
+fn model_of(moves: [Move]) -> Model {
+  var stack = List<Model>()
+  for move in moves {
+    if move is :push(piece) {
+      stack.push(piece_model(piece))
+      continue
+    }
+
+    top = stack.pop() else piece_model(:ab)
+    below = if move is :join | :insert | :delete { stack.pop() } else { none }
+    stack.push(apply(move, below else piece_model(:ab), top))
+  }
+
+  stack.pop() else piece_model(:ab)
+}
+
+fn apply(move: Move, below: Model, top: Model) -> Model {
+  match move {
+    :push(piece) => piece_model(piece)
+    :reverse => unary_model("reverse", top, word => word.bytes.reversed().utf8_lossy())
+    :behead => unary_model("behead", top, word => word[1..])
+    :curtail => unary_model("curtail", top, word => word[..word.size - 1])
+    :anagram => anagram_model(top)
+    :join => binary_model("join", "", below, top, (one, left, right) => "{one}{left}{right}")
+    :insert => binary_model(
+      "insert",
+      "into",
+      below,
+      top,
+      (one, left, right) => if left != "" and right != "" { "{left}{one}{right}" } else { none },
+    )
+    :delete => binary_model(
+      "delete",
+      "from",
+      below,
+      top,
+      (one, left, right) => right.strip_prefix(one).map(rest => "{left}{rest}"),
+    )
+  }
+}
+
+test "accepts just the answers that a plain model can make" (moves: Moves) {
+  model = model_of(moves)
+  for made in model.makes.keys().first_items(10) {
+    // Each rotation is a near miss, unless the model makes it too.
+    for at in 0..made.size {
+      answer = made[at..] + made[..at]
+      expect solved(model.workings, answer).ends_with(answer) == model.makes.has(answer)
+    }
+  }
+
+  if model.makes.is_empty() { expect solved(model.workings, "A").starts_with("dead end") }
+}
