@@ -1,0 +1,126 @@
+// Reads the group's files, which hold clues with their workings, and entries for the word list.
+import scan { Scanner }
+import unicode
+import ./letters { Letters }
+import ./operations { Operation }
+import ./phrases { Phrase }
+import ./word_list { WordList }
+import ./workings { Step, name_bytes, read_letters, read_quotes, read_step }
+
+pub data Puzzle { clues: List<Clue> = [], word_list: WordList = WordList() }
+
+pub data Clue {
+  line: Text,      // the clue as it was written, with its length
+  phrase: Phrase,  // the clue without its length
+  length: Int?,
+  answer: Letters,
+  definitions: List<Phrase>,
+  links: List<Phrase>,  // words that only connect the definition to the wordplay
+  workings: Step,
+}
+
+// What each line begins with, before a colon.
+type Label = clue | detail(Detail) | entry(Operation)
+type Detail = answer | definition | link | workings
+
+// Adds a file's clues and entries to those that were read before.
+pub fn Puzzle.read(edit self, text: Str) {
+  var input = scan.new(text.trim_prefix("\u{feff}"), scan.Comments { line: "#" })
+  var draft: Draft? = none
+  while input.skip_to_token() is not none {
+    start = input.offset()
+    match read_label(edit input) {
+      :entry(kind) => read_entry(edit input, kind, edit @word_list)
+      :clue => {
+        if draft is some(previous) { @clues.push(previous.finish(input)) }
+        draft = Draft { start, line: unicode.trim(input.eat_until('\n')) }
+      }
+      :detail(detail) => {
+        edit current = draft else fail input.error_at(start, "this has to follow a clue: line")
+        current.read_detail(edit input, detail, start)
+      }
+    }
+  }
+
+  if draft is some(last) { @clues.push(last.finish(input)) }
+}
+
+fn read_label(edit input: Scanner) -> Label {
+  start = input.offset()
+  name = input.eat_word(name_bytes).lower_ascii()
+  if input.eat_token(":") {
+    if name == "clue" { return :clue }
+    if name == "synonym" { return :entry(:synonym) }
+    if name == "abbreviation" { return :entry(:abbreviation) }
+    if Detail.from_name(name) is some(detail) { return :detail(detail) }
+  }
+
+  fail input.error_at(
+    start,
+    "expected clue:, answer:, definition:, link:, workings:, synonym: or abbreviation:",
+  )
+}
+
+// Reads an entry such as `"about" = C, CA, RE`.
+fn read_entry(edit input: Scanner, kind: Operation, edit word_list: WordList) {
+  phrases = read_some_quotes(edit input)
+  input.expect_token("=")
+  loop {
+    letters = read_letters(edit input, ascii_set(",:\"=#\n"))
+    for phrase in phrases { word_list.add(kind, phrase, letters) }
+    if not input.eat(",") { return }
+  }
+}
+
+fn read_some_quotes(edit input: Scanner) -> List<Phrase> {
+  quotes = read_quotes(edit input)
+  if quotes.is_empty() { fail input.error("expected words in double quotes") }
+  quotes
+}
+
+// A clue whose details are still being read. `start` is where it begins in the file.
+type Draft {
+  start: Size,
+  line: Text,
+  answer: Letters? = none,
+  definitions: List<Phrase> = [],
+  links: List<Phrase> = [],
+  workings: Step? = none,
+}
+
+fn Draft.read_detail(edit self, edit input: Scanner, detail: Detail, start: Size) {
+  match detail {
+    :answer if @answer is none => @answer = read_letters(edit input, ascii_set(":#\n"))
+    :workings if @workings is none => @workings = read_step(edit input)
+    :answer | :workings => fail input.error_at(start, "this clue already has its {detail.name}")
+    :definition => @definitions += read_some_quotes(edit input)
+    :link => @links += read_some_quotes(edit input)
+  }
+}
+
+fn Draft.finish(self, input: Scanner) -> Clue {
+  (text, length) = split_length(@line)
+  phrase = Phrase(text)
+  if phrase.words.is_empty() { fail input.error_at(@start, "this clue has no words") }
+  answer = @answer else fail input.error_at(@start, "this clue has no answer: line")
+  if @definitions.is_empty() {
+    fail input.error_at(@start, "this clue has no definition: line")
+  }
+
+  workings = @workings else fail input.error_at(@start, "this clue has no workings: line")
+  Clue { line: @line, phrase, length, answer, definitions: @definitions, links: @links, workings }
+}
+
+// Takes a length such as (7), (4,3) or (4-3) off the end of a clue, and adds it up. Anything else
+// in brackets is left among the clue's words.
+fn split_length(line: Str) -> (Str, Int?) {
+  (text, some(bracketed)) = line.cut_last('(') else return (line, none)
+  numbers = bracketed.strip_suffix(")") else return (line, none)
+  var total = 0
+  for number in unicode.split_where(numbers, character => character is ',' | '-' | '–') {
+    size = number.trim().to_int() else return (line, none)
+    total = total.checked_add(size) else return (line, none)
+  }
+
+  (text, total)
+}

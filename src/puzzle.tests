@@ -1,0 +1,69 @@
+import ./letters { letters_of, spell }
+
+const sample = """
+  # Entries may go before or after the clues that use them.
+  synonym: "celebrity" "big name" = STAR, idol  # Case doesn't matter.
+
+  clue: Beheaded #1 celebrity is sailor (3)
+  workings: [behead "Beheaded"  # A step may take several lines.
+    [synonym "celebrity" = STAR]]
+  definition: "sailor"
+  link: "is" "#1"
+  answer: tar
+
+  abbreviation: "about" = C
+  Abbreviation: "About" = R.E., c
+  """
+
+fn read(text: Str) -> Puzzle {
+  var puzzle = Puzzle {}
+  puzzle.read(text)
+  puzzle
+}
+
+fn mistake(text: Str) -> Text {
+  _ = read(text) catch scan.ParseError(e) { return "{e.line}:{e.column} {e.message}" }
+  "no mistake"
+}
+
+test "a clue's details come in any order" {
+  [clue] =
+    read(each(sample, "\u{feff}" + sample.replace("\n", "\r\n"))).clues else panic("one clue")
+  expect clue.line == "Beheaded #1 celebrity is sailor (3)"
+  expect clue.phrase.keys().join(" ") == "BEHEADED # 1 CELEBRITY IS SAILOR"
+  expect clue.length == 3 and spell(clue.answer) == "TAR"
+  expect clue.definitions == [Phrase("sailor")] and clue.links == [Phrase("is"), Phrase("#1")]
+  expect clue.workings.operation == :behead
+}
+
+test "entries add up, and each kind has its own list" {
+  list = read(sample).word_list
+  expect list.lookup(:synonym, Phrase("Big name!")) == [letters_of("STAR"), letters_of("IDOL")]
+  expect list.lookup(:abbreviation, Phrase("about")) == [letters_of("C"), letters_of("RE")]
+  expect list.lookup(:synonym, Phrase(each("about", "star", "big"))).is_empty()
+}
+
+test "a length is taken off the end of a clue" {
+  expect split_length(each("Pudding (8)", "Pudding (3, 5)", "Pudding (3-5)")) == ("Pudding ", 8)
+  line = each("Pudding", "Pudding (cold)", "Pudding ()", "(8) Pudding", "A (99999999999999999999)")
+  expect split_length(line) == (line, none)
+}
+
+test "a mistake is reported where it is" {
+  expect mistake("\nsolution: TAR").starts_with("2:1 expected clue:, answer:, ")
+  expect mistake("answer: TAR") == "1:1 this has to follow a clue: line"
+  expect mistake("clue: (3)") == "1:1 this clue has no words"
+  expect mistake("clue: a\nclue: b") == "1:1 this clue has no answer: line"
+  expect mistake("clue: a\nanswer: A") == "1:1 this clue has no definition: line"
+  expect mistake("clue: a\nanswer: A\ndefinition: \"a\"") == "1:1 this clue has no workings: line"
+  expect mistake("clue: a\nanswer: A\nanswer: B") == "3:1 this clue already has its answer"
+  expect mistake("clue: a\nanswer:\nlink: \"a\"") == "2:8 expected some letters"
+  expect mistake("clue: a\nlink: a") == "2:7 expected words in double quotes"
+  expect mistake(`synonym: "a" = B,`) == "1:18 expected some letters"
+}
+
+test "damaged text is read or refused, without a panic" (position: u16, new_character: Char?) {
+  at = Int(position) % sample.size
+  rest = if new_character is some(character) { "{character}{sample[at + 1..]}" } else { "" }
+  _ = mistake(sample[..at] + rest)
+}
