@@ -1,0 +1,86 @@
+// Checks one clue: its letters, where they came from, and its use of the clue's words.
+import ./coverage { Coverage, appears_in }
+import ./letters { Letters, letters_of }
+import ./operations { Operation }
+import ./phrases { Phrase }
+import ./puzzle { Clue }
+import ./solver { Stuck, Worked }
+import ./word_list { WordList }
+import ./workings { Step }
+
+pub data Findings {
+  worked: Worked?,  // how the steps make the answer, if they do
+  faults: List<Fault>,
+  coverage: Coverage,
+}
+
+pub type Fault =
+  | wrong_length(Int)  // the length that the clue gives
+  | misquoted(Phrase)
+  | unsupported(Unsupported)
+  | stuck(Stuck)
+
+// A source whose letters aren't among those `allowed` by the clue or the word list.
+pub data Unsupported {
+  operation: Operation,
+  quote: Phrase,
+  letters: Letters,
+  allowed: List<Letters>,
+}
+
+pub type Verdict = follows | words_misused | undecided | wrong
+
+// Each check is made whatever the others find, so that one fault doesn't hide another.
+pub fn check(clue: Clue, word_list: WordList) -> Findings {
+  quotes = all_quotes(clue)
+  words = clue.phrase.keys()
+  var faults = List<Fault>(), worked: Worked? = none
+  if clue.length is some(length) and length != clue.answer.size {
+    faults.push(:wrong_length(length))
+  }
+
+  for quote in quotes {
+    if not appears_in(words, quote.keys()) { faults.push(:misquoted(quote)) }
+  }
+
+  outermost = Step { ..clue.workings, stated: clue.workings.stated else clue.answer }
+  for step in outermost.in_order() {
+    if unsupported(step, word_list) is some(source) { faults.push(:unsupported(source)) }
+  }
+
+  worked = solver.solve(clue.workings, clue.answer) catch stuck {
+    faults.push(:stuck(stuck))
+    none
+  }
+
+  Findings { worked, faults, coverage: coverage.coverage(words, quotes.map(quote => quote.keys())) }
+}
+
+fn all_quotes(clue: Clue) -> List<Phrase> {
+  clue.definitions + clue.links + clue.workings.in_order().flat_map(step => step.quotes)
+}
+
+// A source that doesn't state its letters is left for the solver to report.
+fn unsupported(step: Step, word_list: WordList) -> Unsupported? {
+  if not step.operation.is_source() { return none }
+  letters = try step.stated
+  quote = step.quotes[0]
+  allowed: List<Letters> = if step.operation == :literal {
+    [letters_of(quote.text)]
+  } else {
+    word_list.lookup(step.operation, quote)
+  }
+
+  if allowed.has(letters) { return none }
+  Unsupported { operation: step.operation, quote, letters, allowed }
+}
+
+pub fn Findings.verdict(self) -> Verdict {
+  if @faults.any(fault => fault is not :stuck(:unstated(_))) { return :wrong }
+  if not @faults.is_empty() { return :undecided }
+  if @coverage.unused.is_empty() and @coverage.reused.is_empty() {
+    :follows
+  } else {
+    :words_misused
+  }
+}

@@ -1,0 +1,63 @@
+import ./helpers { carpet, checked }
+
+fn findings_with(old_text: Str, new_text: Str) -> Findings {
+  expect carpet.contains(old_text)
+  checked(carpet.replace(old_text, new_text)).1
+}
+
+test "workings that hold are accepted" {
+  (_, findings) = checked(carpet)
+  expect findings.verdict() == :follows
+  expect findings.worked?.letters == letters_of("CARPET")
+}
+
+test "a synonym or an abbreviation has to be on its own list, with those letters" {
+  findings = each(
+    findings_with(`synonym: "animal" = CAT`, ""),
+    findings_with(`synonym: "animal" = CAT`, `synonym: "animal" = DOG`),
+    findings_with(`synonym: "animal" = CAT`, `synonym: "cat" = ANIMAL`),
+    findings_with(`synonym: "animal" = CAT`, `abbreviation: "animal" = CAT`),
+    findings_with(`abbreviation: "right"`, `synonym: "right"`),
+  )
+  expect findings.faults is [:unsupported(_)] and findings.verdict() == :wrong
+}
+
+test "an outermost synonym is looked up with the answer" {
+  text = "clue: Pitch sailor\nanswer: TAR\ndefinition: \"Pitch\"\nworkings: [synonym \"sailor\"]\n"
+  expect checked(text).1.verdict() == :wrong
+  expect checked(text + `synonym: "sailor" = TAR`).1.verdict() == :follows
+}
+
+test "a literal can't claim other letters" {
+  findings = findings_with(`[abbreviation "Right" = R]`, `[literal "Right" = R]`)
+  expect findings.faults is [:unsupported(_)]
+}
+
+test "the answer has to be as long as the clue says" {
+  expect findings_with("(6)", "(2,5)").faults == [:wrong_length(7)]
+  expect findings_with("(6)", each("(3,3)", "")).verdict() == :follows
+}
+
+test "a quotation has to be in the clue" {
+  findings = findings_with(`insert "in"`, `insert "inside"`)
+  expect findings.faults == [:misquoted(Phrase("inside"))] and findings.coverage.unused == [2]
+}
+
+test "a step that doesn't say what it makes leaves the clue undecided" {
+  expect findings_with(`"animal" = CAT]`, `"animal"]`).verdict() == :undecided
+}
+
+test "unused and reused words are found, whatever else is wrong" {
+  misused = carpet.replace(`link: "'s"`, `link: "in"`)
+  expect checked(misused).1.verdict() == :words_misused
+
+  (old_text, new_text) = each(
+    ("", ""),
+    ("answer: CARPET", "answer: RPECAT"),
+    (`synonym: "animal" = CAT`, ""),
+    (`"animal" = CAT]`, `"animal"]`),
+    ("(6)", "(7)"),
+  )
+  expect checked(misused.replace(old_text, new_text)).1.coverage
+    == Coverage { unused: [4], reused: [2] }
+}

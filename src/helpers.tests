@@ -1,0 +1,23 @@
+import ./checker { Findings }
+import ./puzzle { Clue, Puzzle }
+
+// A clue that holds, which tests damage in various ways.
+pub const carpet = """
+  synonym: "animal" = CAT
+  abbreviation: "Exercise" = PE, PT
+  abbreviation: "right" = R
+
+  clue: Right exercise in animal's rug (6)
+  answer: CARPET
+  definition: "rug"
+  link: "'s"
+  workings: [insert "in" [join [abbreviation "Right" = R] [abbreviation "exercise" = PE]]
+    into [synonym "animal" = CAT]]
+  """
+
+// Checks the first clue in `text`.
+pub fn checked(text: Str) -> (Clue, Findings) {
+  var read = Puzzle {}
+  read.read(text)
+  (read.clues[0], checker.check(read.clues[0], read.word_list))
+}
