@@ -3,17 +3,17 @@ import ./letters { Letters, is_anagram }
 
 // With a free operation, the letters are the writer's choice, so they're checked and not worked
 // out.
-pub table Operation | is_free: Bool {
-  literal           | true
-  synonym           | true
-  abbreviation      | true
-  anagram           | true
-  join              | false
-  reverse           | false
-  insert            | false
-  delete            | false
-  behead            | false
-  curtail           | false
+pub table Operation | is_free: Bool | noun: Str {
+  literal           | true          | "literal"
+  synonym           | true          | "synonym"
+  abbreviation      | true          | "abbreviation"
+  anagram           | true          | "anagram"
+  join              | false         | "join"
+  reverse           | false         | "reversal"
+  insert            | false         | "insertion"
+  delete            | false         | "deletion"
+  behead            | false         | "beheading"
+  curtail           | false         | "curtailment"
 }
 
 // Whether it takes its letters from the clue or the word list, and not from other steps.

@@ -1,0 +1,80 @@
+// Says what's wrong with a clue's workings, in words that can settle an argument.
+import ./checker { Fault, Unsupported }
+import ./letters { Letters, left_over, spell }
+import ./operations { results }
+import ./solver { DeadEnd }
+import ./wording { alternatives, quoted, series }
+import ./workings { Step }
+
+pub fn describe(fault: Fault, answer: Letters) -> Text {
+  match fault {
+    :wrong_length(length) =>
+      "The clue asks for {length.with_noun("letter")}, but {spell(answer)} has {answer.size}."
+    :misquoted(quote) => "The clue doesn't say {quoted([quote])}."
+    :unsupported(source) => describe_unsupported(source)
+    :stuck(:other_answer(made)) => "The workings make {spell(made)}, not {spell(answer)}."
+    :stuck(:unstated(step)) =>
+      "{subject(step)} has to say what it makes: add = LETTERS before its ]."
+    :stuck(:dead_end(dead_end)) => "{subject(dead_end.step)} {describe_dead_end(dead_end)}"
+  }
+}
+
+fn describe_unsupported(source: Unsupported) -> Text {
+  quote = quoted([source.quote])
+  letters = spell(source.letters)
+  if source.operation == :literal { return "The letters of {quote} aren't {letters}." }
+
+  missing = "The {source.operation.noun} list doesn't give {letters} for {quote}"
+  if source.allowed.is_empty() {
+    "{missing}."
+  } else {
+    "{missing}, only {alternatives(source.allowed)}."
+  }
+}
+
+fn subject(step: Step) -> Text {
+  noun = step.operation.noun
+  if step.quotes.is_empty() { "The {noun}" } else { "The {noun} at {quoted(step.quotes)}" }
+}
+
+fn describe_dead_end(dead_end: DeadEnd) -> Text {
+  operation = dead_end.step.operation
+  possible = Set.of(dead_end.tried.flat_map(inputs => results(operation, inputs, none))).keys()
+  match (operation, dead_end.wanted) {
+    (:anagram, some(wanted)) => bad_anagram(dead_end.tried[0][0], wanted)
+    (_, some(wanted)) if not possible.is_empty() =>
+      "can make {alternatives(possible)}, but not {spell(wanted)}.{end_remark(dead_end, wanted)}"
+    (:insert, _) => "needs a container of two letters or more, and has {options(dead_end, 1)}."
+    (:delete, _) if not dead_end.tried.any(inputs => inputs[0] == inputs[1]) =>
+      "can't find {options(dead_end, 0)}, in one piece, in {options(dead_end, 1)}."
+    else => "leaves no letters."
+  }
+}
+
+fn bad_anagram(fodder: Letters, wanted: Letters) -> Text {
+  spare = left_over(fodder, wanted)
+  missing = left_over(wanted, fodder)
+  var differences = List<Text>()
+  if not spare.is_empty() { differences.push("has {each_letter(spare)} left over") }
+  if not missing.is_empty() { differences.push("is short of {each_letter(missing)}") }
+  "can't turn {spell(fodder)} into {spell(wanted)}: it {differences.join(", and ")}."
+}
+
+fn each_letter(letters: Letters) -> Text { series(letters.map(letter => "{letter}"), "and") }
+
+// Lists what one of the step's parts could be.
+fn options(dead_end: DeadEnd, part: Int) -> Text {
+  alternatives(Set.of(dead_end.tried.map(inputs => inputs[part])).keys())
+}
+
+// Putting the letters beside their container is the commonest mistake in an insertion.
+fn end_remark(dead_end: DeadEnd, wanted: Letters) -> Text {
+  if dead_end.step.operation != :insert { return "" }
+  for inputs in dead_end.tried {
+    if inputs is [inner, outer] and (wanted == inner + outer or wanted == outer + inner) {
+      return " That has {spell(inner)} beside {spell(outer)}, and not inside it."
+    }
+  }
+
+  ""
+}

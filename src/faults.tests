@@ -1,0 +1,60 @@
+import ./helpers { carpet, checked }
+
+fn faults_in(text: Str) -> Text {
+  (clue, findings) = checked(text)
+  findings.faults.map(fault => describe(fault, clue.answer)).join("\n")
+}
+
+// Describes the faults of some workings, in a clue that has all the words that they quote.
+fn faults_of(workings: Str, answer: Str) -> Text {
+  words = "by a an at ab abcd tool stress & banana"
+  faults_in("clue: {words}\nanswer: {answer}\ndefinition: \"by\"\nworkings: {workings}")
+}
+
+test "a bad anagram names the letters that differ" {
+  text = `[anagram "by" [literal "tool"]]`
+  expect faults_of(text, "TOLL")
+    == `The anagram at "by" can't turn TOOL into TOLL: it has O left over, and is short of L.`
+  expect faults_of(text, "LT").ends_with("LT: it has O and O left over.")
+  expect faults_of(text, "STOOL").ends_with("STOOL: it is short of S.")
+}
+
+test "a bad insertion lists every position" {
+  text = `[insert "by" [literal "tool"] into [literal "abcd"]]`
+  listed = `The insertion at "by" can make ATOOLBCD, ABTOOLCD or ABCTOOLD, but not`
+  expect faults_of(text, "TOABCDOL") == "{listed} TOABCDOL."
+  expect faults_of(text, "ABCDTOOL")
+    == "{listed} ABCDTOOL. That has TOOL beside ABCD, and not inside it."
+  expect faults_of(`[insert "by" [literal "at"] into [literal "a"]]`, "AAT")
+    == `The insertion at "by" needs a container of two letters or more, and has A.`
+}
+
+test "a bad deletion" {
+  expect faults_of(`[delete "by" [literal "ab"] from [literal "banana"]]`, "NANA")
+    == `The deletion at "by" can't find AB, in one piece, in BANANA.`
+  expect faults_of(`[delete "by" [literal "a"] from [literal "banana"]]`, "BNN")
+    == `The deletion at "by" can make BNANA, BANNA or BANAN, but not BNN.`
+  expect faults_of(`[delete "by" [literal "a"] from [literal "a"]]`, "A")
+    == `The deletion at "by" leaves no letters.`
+}
+
+test "other steps that go wrong" {
+  expect faults_of(`[join [literal "a"] [literal "tool"]]`, "ATOLL")
+    == "The join can make ATOOL, but not ATOLL."
+  expect faults_of(`[behead "by" [literal "a"]]`, "A") == `The beheading at "by" leaves no letters.`
+  expect faults_of(`[reverse "by" [literal "&"]]`, "A") == `The literal at "&" leaves no letters.`
+  expect faults_of(`[literal "tool"]`, "LOOT") == "The workings make TOOL, not LOOT."
+  expect faults_of(`[literal "tool" = LOOT]`, "LOOT") == `The letters of "tool" aren't LOOT.`
+  expect faults_of(`[reverse "by" [synonym "tool"]]`, "WAS")
+    == `The synonym at "tool" has to say what it makes: add = LETTERS before its ].`
+}
+
+test "every fault is reported" {
+  text = carpet.replace("(6)", "(7)").replace("\"rug\"", "\"mat\"").replace("PE, PT", "PT, GYM")
+  expect faults_in(text.replace(`synonym: "animal" = CAT`, "")) == """
+    The clue asks for 7 letters, but CARPET has 6.
+    The clue doesn't say "mat".
+    The abbreviation list doesn't give PE for "exercise", only PT or GYM.
+    The synonym list doesn't give CAT for "animal".
+    """
+}
