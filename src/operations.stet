@@ -69,14 +69,14 @@ fn candidates(operation: Operation, inputs: [Letters], wanted: Letters?) -> List
 }
 
 // Returns the result for each position inside `outer`, from left to right.
-pub fn insertions(inner: [Char], outer: [Char]) -> List<Letters> {
+fn insertions(inner: [Char], outer: [Char]) -> List<Letters> {
   var found = List<Letters>()
   for at in 1..outer.size { found.push(outer[..at] + inner + outer[at..]) }
   found
 }
 
 // Returns the result for each place where `removed` appears in `whole`, from left to right.
-pub fn deletions(removed: [Char], whole: [Char]) -> List<Letters> {
+fn deletions(removed: [Char], whole: [Char]) -> List<Letters> {
   var found = List<Letters>()
   for at in 0..=whole.size - removed.size {
     end = at + removed.size

@@ -1,4 +1,5 @@
 // Small pieces of English that the reports share.
+import printf
 import ./letters { Letters, spell }
 import ./phrases { Phrase }
 
@@ -18,9 +19,13 @@ pub fn alternatives(options: [Letters]) -> Text {
 }
 
 pub fn quoted(phrases: [Phrase]) -> Text {
-  series(phrases.map(phrase => "\"{phrase.text}\""), "and")
+  series(phrases.map(phrase => "\"{printable(phrase.text)}\""), "and")
 }
 
+// Clues are pasted in from elsewhere, so they mustn't be able to send commands to the terminal.
+pub fn printable(text: Str) -> Text { printf.replace_control_chars(text.replace("\t", " ")) }
+
+expect printable("a\tb\u{1b}[2J") == "a b\u{fffd}[2J"
 expect series([], "and") == "" and series(["a"], "and") == "a"
 expect series(["a", "b", "c"], "or") == "a, b or c"
 expect alternatives(List.filled(14, letters.letters_of("x"))).ends_with("X, X or 2 others")

@@ -1,0 +1,62 @@
+// The full explanation of a clue.
+import unicode
+import ./checker { Findings }
+import ./faults
+import ./letters { spell }
+import ./puzzle { Clue }
+import ./solver { Worked }
+import ./wording { quoted }
+
+pub fn explain(clue: Clue, findings: Findings) -> List<Text> {
+  var lines: List<Text> = ["Answer: {spell(clue.answer)}", "Definition: {quoted(clue.definitions)}"]
+  if not clue.links.is_empty() { lines.push("Link words: {quoted(clue.links)}") }
+  if findings.worked is some(worked) {
+    lines.push("Wordplay:")
+    rows = worked.in_order().map(step => row(step))
+    for line in unicode.format_table(rows, []).lines() { lines.push("  {line}") }
+  }
+
+  lines + findings.faults.map(fault => faults.describe(fault, clue.answer))
+}
+
+fn row(step: Worked) -> List<Text> {
+  [quoted(step.quotes), method(step), "= {spell(step.letters)}"]
+}
+
+// Says how a step makes its letters. Round brackets mark what went in, and square ones what left.
+fn method(step: Worked) -> Text {
+  inputs = step.inputs()
+  words = inputs.map(input => spell(input))
+  match step.operation {
+    :literal => "as written"
+    :synonym | :abbreviation => step.operation.noun
+    :anagram if inputs[0] == step.letters => "anagram of {words[0]}, with no letter moved"
+    :anagram => "anagram of {words[0]}"
+    :join => words.join(" + ")
+    :reverse => "{words[0]} reversed"
+    :insert => "{words[0]} inside {words[1]}: {show_insertion(inputs[0], inputs[1], step.letters)}"
+    :delete => "{words[1]} without {words[0]}: {show_deletion(inputs[0], inputs[1], step.letters)}"
+    :behead => "{words[0]} without its first letter"
+    :curtail => "{words[0]} without its last letter"
+  }
+}
+
+fn show_insertion(inner: [Char], outer: [Char], made: [Char]) -> Text {
+  for at in 1..outer.size {
+    if made == outer[..at] + inner + outer[at..] {
+      return "{spell(outer[..at])}({spell(inner)}){spell(outer[at..])}"
+    }
+  }
+
+  panic("a worked insertion has a position")
+}
+
+fn show_deletion(removed: [Char], whole: [Char], made: [Char]) -> Text {
+  for at in 0..=made.size {
+    if whole == made[..at] + removed + made[at..] {
+      return "{spell(made[..at])}[{spell(removed)}]{spell(made[at..])}"
+    }
+  }
+
+  panic("a worked deletion has a position")
+}
