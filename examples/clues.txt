@@ -1,0 +1,32 @@
+# Clues whose workings hold. Read this together with words.txt.
+
+clue: Right exercise in animal's rug (6)
+answer: CARPET
+definition: "rug"
+link: "'s"
+workings: [insert "in"
+  [join [abbreviation "Right" = R] [abbreviation "exercise" = PE]]
+  into [synonym "animal" = CAT]]
+
+clue: Dirty room rebuilt for sleeping quarters (9)
+answer: DORMITORY
+definition: "sleeping quarters"
+link: "for"
+workings: [anagram "rebuilt" [literal "Dirty room"]]
+
+clue: Puddings sent back under pressure (8)
+answer: DESSERTS
+definition: "Puddings"
+workings: [reverse "sent back" [synonym "under pressure" = STRESSED]]
+
+clue: Aircraft from world without time (5)
+answer: PLANE
+definition: "Aircraft"
+link: "from"
+workings: [delete "without" [abbreviation "time" = T] from [synonym "world" = PLANET]]
+
+clue: Beheaded celebrity is a sailor (3)
+answer: TAR
+definition: "a sailor"
+link: "is"
+workings: [behead "Beheaded" [synonym "celebrity" = STAR]]
