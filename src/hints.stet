@@ -1,0 +1,92 @@
+// Hints for a clue whose workings hold, from the gentlest to the strongest.
+import ./letters { Letters, spell }
+import ./operations { Operation }
+import ./phrases { Phrase }
+import ./solver { Worked }
+import ./wording { quoted, series }
+
+pub type Hint =
+  | definition(List<Phrase>)
+  | devices(List<Operation>)  // the kinds of wordplay, without saying where they are
+  | indicator(List<Phrase>, Operation)
+  | source(List<Phrase>, Operation, Int)  // with the number of letters that it gives
+  | piece(List<Phrase>, Letters)          // what one step makes
+  | pattern(List<Char?>)                  // some of the answer's letters, in their places
+
+pub fn hints(definitions: [Phrase], worked: Worked) -> List<Hint> {
+  all_hints(definitions, worked).filter(hint => not gives_away(hint, worked.letters))
+}
+
+// A piece such as STAR would spell out the answer TAR, even though it isn't the last step.
+fn gives_away(hint: Hint, answer: [Char]) -> Bool {
+  match hint {
+    :definition(_) | :devices(_) | :indicator(_, _) | :source(_, _, _) => false
+    :piece(_, letters) => contains_run(letters, answer)
+    :pattern(squares) => squares.all(square => square is not none)
+  }
+}
+
+fn contains_run(letters: [Char], run: [Char]) -> Bool {
+  for at in 0..=letters.size - run.size {
+    if letters[at..at + run.size] == run { return true }
+  }
+
+  false
+}
+
+fn all_hints(definitions: [Phrase], worked: Worked) -> List<Hint> {
+  steps = worked.in_order()
+  var found: List<Hint> = [:definition(definitions)]
+
+  // These are in a fixed order, so that they don't show how the steps nest.
+  devices = Operation.all.filter(
+    operation => not operation.is_source() and steps.any(step => step.operation == operation)
+  )
+  if not devices.is_empty() { found.push(:devices(devices)) }
+
+  for step in reverse steps {
+    if not step.operation.is_source() and not step.quotes.is_empty() {
+      found.push(:indicator(step.quotes, step.operation))
+    }
+  }
+
+  for step in steps {
+    if step.operation.is_source() {
+      found.push(:source(step.quotes, step.operation, step.letters.size))
+    }
+  }
+
+  for step in steps {
+    if step.operation != :literal { found.push(:piece(step.quotes, step.letters)) }
+  }
+
+  found.push(pattern(worked.letters, at => at == 0))
+  if worked.letters.size > 2 { found.push(pattern(worked.letters, at => at % 2 == 0)) }
+  found
+}
+
+fn pattern(answer: [Char], is_shown: fn(Int) -> Bool) -> Hint {
+  :pattern(List.filled_by(answer.size, at => if is_shown(at) { some(answer[at]) } else { none }))
+}
+
+pub fn describe(hint: Hint) -> Text {
+  match hint {
+    :definition(quotes) => "Look for the definition in {quoted(quotes)}."
+    :devices(devices) => "The wordplay has {series(devices.map(with_article), "and")}."
+    :indicator(quotes, operation) => "There's {with_article(operation)} at {quoted(quotes)}."
+    :source(quotes, :literal, _) => "Use the letters of {quoted(quotes)}."
+    :source(quotes, operation, size) =>
+      "Find {with_article(operation)} of {quoted(quotes)}, in {size.with_noun("letter")}."
+    :piece([], letters) => "Some of the pieces join to make {spell(letters)}."
+    :piece(quotes, letters) => "You get {spell(letters)} from {quoted(quotes)}."
+    :pattern(squares) => "The answer fits {squares.map(square => "{square else '_'}").join(" ")}"
+  }
+}
+
+fn with_article(operation: Operation) -> Text {
+  if operation.noun[0] is 'a' | 'e' | 'i' | 'o' | 'u' {
+    "an {operation.noun}"
+  } else {
+    "a {operation.noun}"
+  }
+}

@@ -1,0 +1,48 @@
+import ./helpers { carpet, checked }
+
+fn hints_for(text: Str) -> Text {
+  (clue, findings) = checked(text)
+  worked = findings.worked else panic("the workings make the answer")
+  hints(clue.definitions, worked).map(describe).join("\n")
+}
+
+fn hints_of(workings: Str, answer: Str) -> Text {
+  hints_for("clue: word\nanswer: {answer}\ndefinition: \"word\"\nworkings: {workings}")
+}
+
+test "hints get gradually stronger" {
+  expect hints_for(carpet) == """
+    Look for the definition in "rug".
+    The wordplay has a join and an insertion.
+    There's an insertion at "in".
+    Find an abbreviation of "Right", in 1 letter.
+    Find an abbreviation of "exercise", in 2 letters.
+    Find a synonym of "animal", in 3 letters.
+    You get R from "Right".
+    You get PE from "exercise".
+    Some of the pieces join to make RPE.
+    You get CAT from "animal".
+    The answer fits C _ _ _ _ _
+    The answer fits C _ R _ E _
+    """
+}
+
+test "a piece that holds the answer is kept back" {
+  expect hints_of(`[behead "topless" [synonym "idol" = STAR]]`, "TAR") == """
+    Look for the definition in "word".
+    The wordplay has a beheading.
+    There's a beheading at "topless".
+    Find a synonym of "idol", in 4 letters.
+    The answer fits T _ _
+    The answer fits T _ R
+    """
+  expect not hints_of(`[reverse "up" [synonym "flat" = LEVEL]]`, "LEVEL").contains("LEVEL")
+  expect not hints_of(`[synonym "pitch"]`, "TAR").contains("TAR")
+}
+
+test "short answers aren't given away by their first letter" {
+  expect hints_of(`[literal "x"]`, "X")
+    == "Look for the definition in \"word\".\nUse the letters of \"x\"."
+  expect hints_of(`[literal "ox"]`, "OX")
+    .ends_with("Use the letters of \"ox\".\nThe answer fits O _")
+}
