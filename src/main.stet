@@ -5,15 +5,19 @@ import scan
 import system
 import ./checker
 import ./puzzle { Puzzle }
-import ./report
+import ./report { Style }
 
 // Checks that the answers to cryptic clues follow from their workings.
 data Options {
   files: List<cli.File>,  // files of clues and word lists, or else standard input
   clue: Positive?,        // only the Nth clue in the files
-}
+  hints: Bool,            // print gradually stronger hints, and not the answer
+  up_to: Positive?,       // stop after the Nth hint
+} where hints or up_to is none, "--up-to needs --hints"
 
-Options is cli.Cli { files as "FILE", clue as "-c --clue N" }
+Options is cli.Cli {
+  files as "FILE", clue as "-c --clue N", up_to as "-n --up-to N"
+}
 
 type Positive = Int where it >= 1, "has to be 1 or more"
 
@@ -54,12 +58,13 @@ fn chosen_clues(count: Int, chosen: Positive?) -> (Int, Int) {
 fn run(options: Options) -> (Text, Bool) {
   puzzle = read_puzzle(options.files)
   (first, last) = chosen_clues(puzzle.clues.size, options.clue)
+  style: Style = if options.hints { :hints(options.up_to) } else { :explanation }
   var reports = List<Text>(), all_follow = true
   for number in first..=last {
     clue = puzzle.clues[number - 1]
     findings = checker.check(clue, puzzle.word_list)
     if findings.verdict() != :follows { all_follow = false }
-    reports.push(report.report(number, clue, findings))
+    reports.push(report.report(number, clue, findings, style))
   }
 
   (reports.join("\n"), all_follow)

@@ -63,6 +63,52 @@ test "--clue picks one clue" with scenarios {
   })
 }
 
+test "--hints prints hints, and --up-to stops them early" with scenarios {
+  with_tool(() => {
+    expect run_command("--hints --up-to 2 words rats") == CommandResult {
+      stdout: """
+        Clue 1: Celebrity rodents back (4)
+          Hint 1 of 7: Look for the definition in "Celebrity".
+          Hint 2 of 7: The wordplay has a reversal.
+          The answer follows from the clue.
+
+        """,
+    }
+
+    all = run_command("--hints words rats")
+    expect all.stdout.contains("Hint 7 of 7") and not all.stdout.contains("STAR")
+    expect run_command("--hints -n 99 words rats") == all
+    expect run_command("--up-to 2 words rats").exit_code == 2
+  })
+}
+
+test "faulty workings give no hints, and their words are still pointed out" with scenarios {
+  with_tool(() => {
+    input = rats.replace("rodents back", "rodents go back")
+    expect run_command("--hints", input: input) == CommandResult {
+      exit_code: 1,
+      stdout: """
+        Clue 1: Celebrity rodents go back (4)
+          There are no hints for this clue. Leave out --hints to see what's wrong.
+          Unused: "go"
+            Celebrity rodents go back
+                              ^^
+          The answer doesn't follow from these workings.
+
+        """,
+    }
+  })
+}
+
+test "misused words are pointed out with even the first hint" with scenarios {
+  with_tool(() => {
+    result = run_command("--hints -n 1", input: carpet.replace(`link: "'s"`, `link: "in"`))
+    expect result.exit_code == 1 and result.stdout.contains("Hint 1 of 12")
+    expect result.stdout.contains(`Unused: "s"`)
+    expect result.stdout.contains(`Used more than once: "in"`)
+  })
+}
+
 test "input that can't be used makes the exit code 2" with scenarios {
   with_tool(() => {
     write_file("broken", rats.replace("]]", "]"))

@@ -2,12 +2,21 @@
 import unicode
 import ./checker { Findings, Verdict }
 import ./explanation
+import ./hints
 import ./phrases { Phrase }
 import ./puzzle { Clue }
 import ./wording { printable }
 
-pub fn report(number: Int, clue: Clue, findings: Findings) -> Text {
-  lines = explanation.explain(clue, findings)
+pub type Style = explanation | hints(most: Int?)
+
+// Misused words are pointed out here, and not by each style, so that no style can leave them out.
+pub fn report(number: Int, clue: Clue, findings: Findings, style: Style) -> Text {
+  body = match style {
+    :explanation => explanation.explain(clue, findings)
+    :hints(most) => hint_lines(clue, findings, most)
+  }
+
+  lines = body
     + point_out("Unused", findings.coverage.unused, clue.phrase)
     + point_out("Used more than once", findings.coverage.reused, clue.phrase)
     + [conclusion(findings.verdict())]
@@ -15,6 +24,20 @@ pub fn report(number: Int, clue: Clue, findings: Findings) -> Text {
   var text = "Clue {number}: {printable(clue.line)}\n"
   for line in lines { text.add("  {line}\n") }
   text
+}
+
+// Hints from faulty workings would mislead, and describing the faults would give the answer away.
+fn hint_lines(clue: Clue, findings: Findings, most: Int?) -> List<Text> {
+  (some(worked), []) = (findings.worked, findings.faults)
+    else return ["There are no hints for this clue. Leave out --hints to see what's wrong."]
+
+  series = hints.hints(clue.definitions, worked)
+  var lines = List<Text>()
+  for at, hint in series.first_items(most else series.size) {
+    lines.push("Hint {at + 1} of {series.size}: {hints.describe(hint)}")
+  }
+
+  lines
 }
 
 table conclusion(verdict: Verdict) -> Text {

@@ -2,7 +2,7 @@ import ./helpers { carpet, checked }
 
 fn explained(text: Str) -> Text {
   (clue, findings) = checked(text)
-  report(1, clue, findings).trim_end()
+  report(1, clue, findings, :explanation).trim_end()
 }
 
 test "an explanation shows each step, innermost first" {
