@@ -30,3 +30,8 @@ answer: TAR
 definition: "a sailor"
 link: "is"
 workings: [behead "Beheaded" [synonym "celebrity" = STAR]]
+
+clue: Some chocolate rabbits, afterwards (5)
+answer: LATER
+definition: "afterwards"
+workings: [hidden "Some" [literal "chocolate rabbits"]]

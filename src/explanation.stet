@@ -2,7 +2,7 @@
 import unicode
 import ./checker { Findings }
 import ./faults
-import ./letters { spell }
+import ./letters { find_run, spell }
 import ./puzzle { Clue }
 import ./solver { Worked }
 import ./wording { quoted }
@@ -23,7 +23,8 @@ fn row(step: Worked) -> List<Text> {
   [quoted(step.quotes), method(step), "= {spell(step.letters)}"]
 }
 
-// Says how a step makes its letters. Round brackets mark what went in, and square ones what left.
+// Says how a step makes its letters. Round brackets mark what's inside, and square ones what's
+// gone.
 fn method(step: Worked) -> Text {
   inputs = step.inputs()
   words = inputs.map(input => spell(input))
@@ -38,6 +39,9 @@ fn method(step: Worked) -> Text {
     :delete => "{words[1]} without {words[0]}: {show_deletion(inputs[0], inputs[1], step.letters)}"
     :behead => "{words[0]} without its first letter"
     :curtail => "{words[0]} without its last letter"
+    :hidden => "hidden in {show_hidden(inputs[0], step.letters)}"
+    :first | :last if words.size == 1 => "{step.operation.name} letter of {words[0]}"
+    :first | :last => "{step.operation.name} letters of {words.join(", ")}"
   }
 }
 
@@ -59,4 +63,9 @@ fn show_deletion(removed: [Char], whole: [Char], made: [Char]) -> Text {
   }
 
   panic("a worked deletion has a position")
+}
+
+fn show_hidden(text: [Char], made: [Char]) -> Text {
+  at = find_run(text, made) else panic("a worked hidden word has a position")
+  "{spell(text[..at])}({spell(made)}){spell(text[at + made.size..])}"
 }

@@ -39,6 +39,8 @@ test "a bad deletion" {
 }
 
 test "other steps that go wrong" {
+  expect faults_of(`[hidden "by" [literal "stress"]]`, "REST")
+    == `The hidden word at "by" can't find REST, in one piece, in STRESS.`
   expect faults_of(`[join [literal "a"] [literal "tool"]]`, "ATOLL")
     == "The join can make ATOOL, but not ATOLL."
   expect faults_of(`[behead "by" [literal "a"]]`, "A") == `The beheading at "by" leaves no letters.`

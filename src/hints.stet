@@ -1,5 +1,5 @@
 // Hints for a clue whose workings hold, from the gentlest to the strongest.
-import ./letters { Letters, spell }
+import ./letters { Letters, find_run, spell }
 import ./operations { Operation }
 import ./phrases { Phrase }
 import ./solver { Worked }
@@ -21,17 +21,9 @@ pub fn hints(definitions: [Phrase], worked: Worked) -> List<Hint> {
 fn gives_away(hint: Hint, answer: [Char]) -> Bool {
   match hint {
     :definition(_) | :devices(_) | :indicator(_, _) | :source(_, _, _) => false
-    :piece(_, letters) => contains_run(letters, answer)
+    :piece(_, letters) => find_run(letters, answer) is not none
     :pattern(squares) => squares.all(square => square is not none)
   }
-}
-
-fn contains_run(letters: [Char], run: [Char]) -> Bool {
-  for at in 0..=letters.size - run.size {
-    if letters[at..at + run.size] == run { return true }
-  }
-
-  false
 }
 
 fn all_hints(definitions: [Phrase], worked: Worked) -> List<Hint> {

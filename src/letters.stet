@@ -38,3 +38,12 @@ pub fn is_anagram(fodder: [Char], made: [Char]) -> Bool {
 
   left_over(fodder, made).is_empty() and left_over(made, fodder).is_empty()
 }
+
+// Returns where `run` first appears in `letters`, in one piece.
+pub fn find_run(letters: [Char], run: [Char]) -> Size? {
+  for at in 0..=letters.size - run.size {
+    if letters[at..at + run.size] == run { return at }
+  }
+
+  none
+}

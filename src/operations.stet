@@ -1,5 +1,5 @@
 // The operations of wordplay, and the letters that each can make from the letters of its parts.
-import ./letters { Letters, is_anagram }
+import ./letters { Letters, find_run, is_anagram }
 
 // With a free operation, the letters are the writer's choice, so they're checked and not worked
 // out.
@@ -14,6 +14,9 @@ pub table Operation | is_free: Bool | noun: Str {
   delete            | false         | "deletion"
   behead            | false         | "beheading"
   curtail           | false         | "curtailment"
+  hidden            | true          | "hidden word"
+  first             | false         | "choice of first letters"
+  last              | false         | "choice of last letters"
 }
 
 // Whether it takes its letters from the clue or the word list, and not from other steps.
@@ -31,6 +34,9 @@ pub spec fn follows(operation: Operation, inputs: [Letters], made: [Char]) -> Bo
     :delete => inputs is [removed, whole] and is_deletion(removed, whole, made)
     :behead => inputs is [word] and word.size > 0 and made == word[1..]
     :curtail => inputs is [word] and word.size > 0 and made == word[..word.size - 1]
+    :hidden => inputs is [text] and is_hidden(text, made)
+    :first => made.size == inputs.size and every at, word in inputs { word.first() == made[at] }
+    :last => made.size == inputs.size and every at, word in inputs { word.last() == made[at] }
   }
 }
 
@@ -45,6 +51,10 @@ pub spec fn is_insertion(inner: [Char], outer: [Char], made: [Char]) -> Bool {
 
 pub spec fn is_deletion(removed: [Char], whole: [Char], made: [Char]) -> Bool {
   any at in 0..=made.size { whole == made[..at] + removed + made[at..] }
+}
+
+pub spec fn is_hidden(text: [Char], made: [Char]) -> Bool {
+  any at in 0..=text.size - made.size { text[at..at + made.size] == made }
 }
 
 // Returns all that an operation can make from `inputs`, or only `wanted` if that's given. A free
@@ -64,6 +74,9 @@ fn candidates(operation: Operation, inputs: [Letters], wanted: Letters?) -> List
     (:delete, [removed, whole], _) => deletions(removed, whole)
     (:behead, [word], _) if word.size > 0 => [copy word[1..]]
     (:curtail, [word], _) if word.size > 0 => [copy word[..word.size - 1]]
+    (:hidden, [text], some(made)) if find_run(text, made) is not none => [made]
+    (:first, _, _) if not inputs.has([]) => [inputs.map(word => word[0])]
+    (:last, _, _) if not inputs.has([]) => [inputs.map(word => word[word.size - 1])]
     else => []
   }
 }

@@ -42,3 +42,14 @@ test "a free operation is checked against the letters that are wanted" {
   expect made_by(:anagram, "TOOL") == ""
   expect made_by(:synonym, "", "TAR") == "TAR"
 }
+
+test "a hidden word is one unbroken run" {
+  run = each("CHOC", "LATER", "RABBIT")
+  expect made_by(:hidden, "CHOCOLATERABBIT", run) == run
+  expect made_by(:hidden, "CHOCOLATERABBIT", each("COAT", "RETAL")) == ""
+}
+
+test "first and last take one letter from each part" {
+  expect made_by(:first, "BIG ANGRY DOG") == "BAD"
+  expect made_by(:last, "BIG ANGRY DOG") == "GYG"
+}

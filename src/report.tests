@@ -41,6 +41,24 @@ test "each operation has its own wording" {
     """
 }
 
+test "hidden words and single letters are shown where they came from" {
+  text = """
+    clue: a b c d big dog is chocolate rabbit
+    answer: BDSLATER
+    definition: "a"
+    workings: [join [first "b" [literal "big"] [literal "dog"]] [last "c" [literal "is"]]
+      [hidden "d" [literal "chocolate rabbit"] = LATER]]
+    """
+  expect explained(text).contains(
+    each(
+      "first letters of BIG, DOG",
+      "last letter of IS",
+      "hidden in CHOCO(LATER)ABBIT",
+      "The answer follows from the clue.",
+    )
+  )
+}
+
 test "words are pointed out beside other faults" {
   text =
     carpet.replace(`link: "'s"`, `link: "in animal"`).replace("answer: CARPET", "answer: CATRPE")

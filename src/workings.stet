@@ -63,10 +63,11 @@ fn quote_problem(operation: Operation, count: Int) -> Text? {
 fn read_parts(edit input: Scanner, operation: Operation) -> List<Step> {
   match operation {
     :literal | :synonym | :abbreviation => []
-    :anagram | :reverse | :behead | :curtail => [read_step(edit input)]
+    :anagram | :reverse | :behead | :curtail | :hidden => [read_step(edit input)]
     :insert => read_pair(edit input, "into")
     :delete => read_pair(edit input, "from")
     :join => read_at_least(edit input, 2)
+    :first | :last => read_at_least(edit input, 1)
   }
 }
 
