@@ -76,7 +76,7 @@ fn unsupported(step: Step, word_list: WordList) -> Unsupported? {
 }
 
 pub fn Findings.verdict(self) -> Verdict {
-  if @faults.any(fault => fault is not :stuck(:unstated(_))) { return :wrong }
+  if @faults.any(fault => fault is not :stuck(:unstated(_) | :too_open(_))) { return :wrong }
   if not @faults.is_empty() { return :undecided }
   if @coverage.unused.is_empty() and @coverage.reused.is_empty() {
     :follows

@@ -15,6 +15,8 @@ pub fn describe(fault: Fault, answer: Letters) -> Text {
     :stuck(:other_answer(made)) => "The workings make {spell(made)}, not {spell(answer)}."
     :stuck(:unstated(step)) =>
       "{subject(step)} has to say what it makes: add = LETTERS before its ]."
+    :stuck(:too_open(step)) =>
+      "{subject(step)} has too many ways to try: add = LETTERS to the steps inside it."
     :stuck(:dead_end(dead_end)) => "{subject(dead_end.step)} {describe_dead_end(dead_end)}"
   }
 }

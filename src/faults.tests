@@ -51,6 +51,14 @@ test "other steps that go wrong" {
     == `The synonym at "tool" has to say what it makes: add = LETTERS before its ].`
 }
 
+test "too many ways leave a clue undecided, and not wrong" {
+  workings = "[join {`[insert "a" [literal "a"] into [literal "banana"]]`.repeat(20)}]"
+  (clue, findings) = checked("clue: a banana\nanswer: A\ndefinition: \"a\"\nworkings: {workings}")
+  expect findings.verdict() == :undecided
+  expect describe(findings.faults[0], clue.answer)
+    == "The join has too many ways to try: add = LETTERS to the steps inside it."
+}
+
 test "every fault is reported" {
   text = carpet.replace("(6)", "(7)").replace("\"rug\"", "\"mat\"").replace("PE, PT", "PT, GYM")
   expect faults_in(text.replace(`synonym: "animal" = CAT`, "")) == """

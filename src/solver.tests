@@ -10,6 +10,7 @@ fn solved(text: Str, answer: Str) -> Text {
       :dead_end(dead_end) => "dead end at {dead_end.step.operation.name}"
       :other_answer(letters) => "makes {spell(letters)}"
       :unstated(free) => "unstated {free.operation.name}"
+      :too_open(open) => "too open at {open.operation.name}"
     }
   }
 
@@ -49,6 +50,15 @@ test "only the outermost anagram can leave its letters to the answer" {
     == "RATS STAR TAR"
   expect solved(`[behead "topless" [anagram "mad" [literal "rats"] = TTAR]]`, "TAR")
     == "dead end at anagram"
+}
+
+test "workings with too many ways are asked to say more, and can then be solved" {
+  count = each(12, 40)
+  open = `[insert "in" [literal "x"] into [literal "abcde"]]`
+  answer = "ABCDXE".repeat(count)
+  expect solved("[join {open.repeat(count)}]", answer) == "too open at join"
+  expect solved("[join {open.replace("]]", "] = ABCDXE]").repeat(count)}]", answer)
+    .ends_with(answer)
 }
 
 // The model below works on plain text, and shares nothing with the solver.
