@@ -6,13 +6,16 @@ pub data Span { start: Size, end: Size }
 pub data Coverage {
   unused: List<Size>,  // Both lists hold the positions of words in the clue.
   reused: List<Size>,
+  // false if there were too many ways to place the quotations to try them all
+  is_best: Bool = true,
 }
 
 // A quotation that isn't in the clue uses none of its words.
 pub fn coverage(clue: [Text], quotes: [List<Text>]) -> Coverage {
   // Long quotations go first, since they have the fewest places to go.
   found = quotes.filter(quote => appears_in(clue, quote)).sorted_by(quote => -quote.size)
-  tally(clue.size, place(clue, found))
+  (spans, is_best) = place(clue, found)
+  Coverage { ..tally(clue.size, spans), is_best }
 }
 
 pub fn appears_in(clue: [Text], quote: [Text]) -> Bool { not occurrences(clue, quote).is_empty() }
@@ -46,24 +49,45 @@ type Layout {
   crowding: Int,          // How often a quotation has landed on a word that was already used.
 }
 
+// A clue that says the same few words dozens of times has more layouts than memory can hold. Past
+// this many words, in all the layouts seen, the search just follows its most promising choice.
+const word_budget = 2_000_000
+
 // Gives each quotation a place in the clue, so that as few words as possible are left unused. A
 // word may appear twice in a clue, so taking the first match could blame workings that are right.
 //
 // This is a best-first search. `least_unused` is exact once every quotation is placed, and is never
-// too high before that, so the first complete layout to come out of the heap is a best one.
-fn place(clue: [Text], quotes: [List<Text>]) -> List<Span> {
+// too high before that, so the first complete layout to come out of the heap is a best one. The
+// result says whether the search could be finished.
+fn place(clue: [Text], quotes: [List<Text>]) -> (List<Span>, Bool) {
   start = Layout { spans: [], times_used: List.filled(clue.size, 0), least_unused: 0, crowding: 0 }
-  var layouts = Heap<Layout>(), seen = Set<List<Int>>()
+  var layouts = Heap<Layout>(), seen = Set<List<Int>>(), is_best = true
   layouts.push(start, is_more_promising)
   loop {
     layout = layouts.pop(is_more_promising) else panic("every quotation appears in the clue")
     placed = layout.spans.size
-    if placed == quotes.size { return layout.spans }
+    if placed == quotes.size { return (layout.spans, is_best) }
 
-    for span in occurrences(clue, quotes[placed]) {
+    if not is_best or seen.size * clue.size > word_budget {
+      if not layouts.is_empty() { is_best = false }
+      layouts.clear()
+      seen.clear()
+    }
+
+    for span in layout.places_to_try(clue, quotes[placed]) {
       next = layout.extended(span, clue, quotes[placed + 1..])
       if seen.add(next.times_used) { layouts.push(next, is_more_promising) }
     }
+  }
+}
+
+// Single words are placed last, so there's nothing to gain by trying more than the freest place.
+fn Layout.places_to_try(self, clue: [Text], quote: [Text]) -> List<Span> {
+  spans = occurrences(clue, quote)
+  if quote.size == 1 and spans.min_by(span => @times_used[span.start]) is some(freest) {
+    [freest]
+  } else {
+    spans
   }
 }
 

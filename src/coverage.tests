@@ -33,6 +33,16 @@ test "a clue that repeats itself is quick" {
   expect covered("ha ".repeat(61), "ha ha,".repeat(29) + "ha ha").unused == [60]
 }
 
+test "one word many times over needs no search" {
+  expect covered("up ".repeat(500), "up,".repeat(499) + "up") == exact
+}
+
+test "a search that can't be finished says so, and still points out words" {
+  set_time_limit(120s)
+  found = covered("a b ".repeat(30), "b a,".repeat(29) + "b a")
+  expect not found.is_best and found.unused.has(0) and found.unused.has(59)
+}
+
 type Clue = List<Bool> where 1 <= it.size <= 7
 type Cuts = List<(u8, u8)> where it.size <= 5
 

@@ -16,10 +16,15 @@ pub fn report(number: Int, clue: Clue, findings: Findings, style: Style) -> Text
     :hints(most) => hint_lines(clue, findings, most)
   }
 
-  lines = body
+  var lines = body
     + point_out("Unused", findings.coverage.unused, clue.phrase)
     + point_out("Used more than once", findings.coverage.reused, clue.phrase)
-    + [conclusion(findings.verdict())]
+
+  if not findings.coverage.is_best {
+    lines.push("This clue repeats itself too much to try every way of matching its words.")
+  }
+
+  lines.push(conclusion(findings.verdict()))
 
   var text = "Clue {number}: {printable(clue.line)}\n"
   for line in lines { text.add("  {line}\n") }

@@ -1,4 +1,5 @@
 import ./helpers { carpet, checked }
+import ./coverage
 
 fn explained(text: Str) -> Text {
   (clue, findings) = checked(text)
@@ -76,4 +77,14 @@ test "words are pointed out beside other faults" {
                               ^^ ^^^^^^
       The answer doesn't follow from these workings.
     """
+}
+
+test "an unfinished search for the clue's words is admitted" {
+  (clue, findings) = checked(carpet)
+  unsure = Findings {
+    ..findings,
+    coverage: coverage.Coverage { unused: [0], reused: [], is_best: false },
+  }
+
+  expect report(1, clue, unsure, :explanation).contains("repeats itself too much")
 }

@@ -1,0 +1,40 @@
+#!/bin/sh
+# Runs the built program, $PROGRAM, on inputs far larger than any real crossword.
+set -eu
+
+repeat() { awk -v count="$1" -v text="$2" 'BEGIN { while (count-- > 0) printf "%s", text }'; }
+
+# Checks a clue's wordplay, answer and workings, and expects the output to contain a message.
+expect_report() {
+  printf 'clue: thing %s\nanswer: %s\ndefinition: "thing"\nworkings: %s\n' "$1" "$2" "$3" > in
+  for style in "" --hints; do
+    code=0
+    "$PROGRAM" $style in > out || code=$?
+    [ "$code" = "$4" ] || { echo "expected exit code $4, but got $code, for: $5"; exit 1; }
+    grep -qF -- "$5" out || { echo "expected '$5', but got: $(tail -n 1 out)"; exit 1; }
+  done
+}
+
+# The deepest nesting that's allowed.
+expect_report "ab $(repeat 999 'up ')" BA \
+  "$(repeat 999 '[reverse "up" ') [literal \"ab\"] $(repeat 999 ']')" 0 'The answer follows'
+
+# Eight insertions of four positions each, where only the last of all the ways is right.
+insertion='[insert "in" [literal "x"] into [literal "abcde"]]'
+expect_report "$(repeat 8 'x in abcde ')" "$(repeat 8 ABCDXE)" \
+  "[join $(repeat 8 "$insertion")]" 0 'The answer follows'
+
+# Thirty of them, which can't all be tried.
+expect_report "$(repeat 30 'x in abcde ')" "$(repeat 30 ABCDXE)" \
+  "[join $(repeat 30 "$insertion")]" 1 'until they say more'
+
+# A clue whose words can be matched in too many ways.
+expect_report "$(repeat 40 'a b ')" "$(repeat 40 BA)" \
+  "[join $(repeat 40 '[literal "b a"]')]" 1 'repeats itself too much'
+
+# Years of crosswords in one file.
+examples=$(dirname "$0")/../examples
+awk '{ text = text $0 "\n" } END { for (i = 0; i < 5000; i++) printf "%s", text }' \
+  "$examples/clues.txt" > in
+"$PROGRAM" "$examples/words.txt" in > out
+[ "$(grep -c 'The answer follows' out)" = "$(grep -c '^clue:' in)" ]
