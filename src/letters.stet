@@ -39,8 +39,17 @@ pub fn is_anagram(fodder: [Char], made: [Char]) -> Bool {
   left_over(fodder, made).is_empty() and left_over(made, fodder).is_empty()
 }
 
+pub spec fn has_run(letters: [Char], run: [Char]) -> Bool {
+  any at in 0..=letters.size - run.size { letters[at..at + run.size] == run }
+}
+
 // Returns where `run` first appears in `letters`, in one piece.
 pub fn find_run(letters: [Char], run: [Char]) -> Size? {
+  claim (result is not none) == has_run(letters, run)
+  claim if result is some(at) {
+    at + run.size <= letters.size and letters[at..at + run.size] == run
+  }
+
   for at in 0..=letters.size - run.size {
     if letters[at..at + run.size] == run { return at }
   }

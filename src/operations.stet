@@ -1,5 +1,5 @@
 // The operations of wordplay, and the letters that each can make from the letters of its parts.
-import ./letters { Letters, find_run, is_anagram }
+import ./letters { Letters, find_run, has_run, is_anagram }
 
 // With a free operation, the letters are the writer's choice, so they're checked and not worked
 // out.
@@ -34,7 +34,7 @@ pub spec fn follows(operation: Operation, inputs: [Letters], made: [Char]) -> Bo
     :delete => inputs is [removed, whole] and is_deletion(removed, whole, made)
     :behead => inputs is [word] and word.size > 0 and made == word[1..]
     :curtail => inputs is [word] and word.size > 0 and made == word[..word.size - 1]
-    :hidden => inputs is [text] and is_hidden(text, made)
+    :hidden => inputs is [text] and has_run(text, made)
     :first => made.size == inputs.size and every at, word in inputs { word.first() == made[at] }
     :last => made.size == inputs.size and every at, word in inputs { word.last() == made[at] }
   }
@@ -50,16 +50,26 @@ pub spec fn is_insertion(inner: [Char], outer: [Char], made: [Char]) -> Bool {
 }
 
 pub spec fn is_deletion(removed: [Char], whole: [Char], made: [Char]) -> Bool {
-  any at in 0..=made.size { whole == made[..at] + removed + made[at..] }
-}
-
-pub spec fn is_hidden(text: [Char], made: [Char]) -> Bool {
-  any at in 0..=text.size - made.size { text[at..at + made.size] == made }
+  any at in 0..=whole.size - removed.size {
+    whole[at..at + removed.size] == removed and made == whole[..at] + whole[at + removed.size..]
+  }
 }
 
 // Returns all that an operation can make from `inputs`, or only `wanted` if that's given. A free
 // operation makes nothing until it's told what is wanted.
 pub fn results(operation: Operation, inputs: [Letters], wanted: Letters?) -> List<Letters> {
+  claim every made in result {
+    follows(operation, inputs, made) and (wanted is none or wanted == made)
+  }
+
+  // Nothing that the rules allow is missed.
+  claim every made: Letters {
+    if follows(operation, inputs, made)
+        and (wanted == made or wanted is none and not operation.is_free) {
+      result.has(made)
+    }
+  }
+
   candidates(operation, inputs, wanted)
     .filter(made => not made.is_empty() and (wanted is none or wanted == made))
 }
@@ -83,6 +93,8 @@ fn candidates(operation: Operation, inputs: [Letters], wanted: Letters?) -> List
 
 // Returns the result for each position inside `outer`, from left to right.
 fn insertions(inner: [Char], outer: [Char]) -> List<Letters> {
+  claim every made: Letters { result.has(made) == is_insertion(inner, outer, made) }
+
   var found = List<Letters>()
   for at in 1..outer.size { found.push(outer[..at] + inner + outer[at..]) }
   found
@@ -90,6 +102,8 @@ fn insertions(inner: [Char], outer: [Char]) -> List<Letters> {
 
 // Returns the result for each place where `removed` appears in `whole`, from left to right.
 fn deletions(removed: [Char], whole: [Char]) -> List<Letters> {
+  claim every made: Letters { result.has(made) == is_deletion(removed, whole, made) }
+
   var found = List<Letters>()
   for at in 0..=whole.size - removed.size {
     end = at + removed.size
