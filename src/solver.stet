@@ -1,6 +1,6 @@
 // Finds letters for every step of the workings, so that the last step makes the answer.
 import ./letters { Letters }
-import ./operations { Operation, results }
+import ./operations { Operation, follows, results }
 import ./phrases { Phrase }
 import ./workings { Step }
 
@@ -10,6 +10,23 @@ pub type Worked {
   pub readonly quotes: List<Phrase>,
   pub readonly parts: List<Frozen<Worked>>,
   pub readonly letters: Letters,
+}
+  // No step can be shown that breaks the rules of wordplay.
+  claim follows(@operation, inputs_from(@parts), @letters)
+
+pub spec fn inputs_from(parts: [Frozen<Worked>]) -> [Letters] { parts.map(part => part.letters) }
+
+// Whether `worked` is the written `step`, with letters filled in wherever it doesn't state them.
+pub spec fn fills_in(worked: Worked, step: Step) -> Bool {
+  worked.operation == step.operation
+    and worked.quotes == step.quotes
+    and allows(step.stated, worked.letters)
+    and worked.parts.size == step.parts.size
+    and every at, part in step.parts { fills_in(worked.parts[at].value, part) }
+}
+
+pub spec fn allows(wanted: Letters?, letters: Letters) -> Bool {
+  wanted is none or wanted == letters
 }
 
 // Returns the step and all those inside it, with each part before the step that uses it.
@@ -38,28 +55,99 @@ pub data DeadEnd { step: Step, wanted: Letters?, tried: List<List<Letters>> }
 const letter_budget = 10_000_000
 
 pub fn solve(workings: Step, answer: Letters) -> Worked {
+  claim if succeeds { fills_in(result, workings) and result.letters == answer }
+
+  // Workings are only called wrong if there's no way at all to fill them in.
+  claim if fails Stuck.dead_end(_) or fails Stuck.other_answer(_) {
+    every worked: Worked {
+      not (fills_in(worked, workings) and worked.letters == answer)
+    }
+  }
+
   wanted = workings.stated else answer
   var budget = letter_budget
-  found = ways(workings, wanted, edit budget)
+  found = find_ways(workings, wanted, edit budget)
   if wanted != answer { fail Stuck.other_answer(wanted) }
   found[0].value
 }
 
+// The ways to make one step, each with different letters.
+type Ways = List<Frozen<Worked>>
+
+// One way for each of a step's parts.
+type Parts = List<Frozen<Worked>>
+
+spec fn offers(ways: [Frozen<Worked>], letters: Letters) -> Bool {
+  any way in ways { way.letters == letters }
+}
+
+// Whether `ways` are ways to fill in the step, and have all the letters that any way could make.
+spec fn are_all_ways(ways: [Frozen<Worked>], step: Step, wanted: Letters?) -> Bool {
+  (every way in ways { fills_in(way.value, step) and allows(wanted, way.letters) })
+    and every other: Worked {
+      if fills_in(other, step) and allows(wanted, other.letters) { offers(ways, other.letters) }
+    }
+}
+
 // Returns one way for each run of letters that the step can make. All of them are kept, because
 // it may be a later step that shows where an insertion or a deletion had to be.
-fn ways(step: Step, wanted: Letters?, edit budget: Int) -> List<Frozen<Worked>> {
+fn find_ways(step: Step, wanted: Letters?, edit budget: Int) -> Ways {
+  proved require step.stated is none or step.stated == wanted
+  claim if succeeds { result.size > 0 and are_all_ways(result, step, wanted) }
+  claim if fails Stuck.dead_end(_) {
+    every other: Worked {
+      not fills_in(other, step) or not allows(wanted, other.letters)
+    }
+  }
+
+  claim never fails Stuck.other_answer(_)
+
   if step.operation.is_free and wanted is none { fail Stuck.unstated(step) }
 
-  var choices = List<List<Frozen<Worked>>>()
-  for part in step.parts { choices.push(ways(part, part.stated, edit budget)) }
+  var choices = List<Ways>()
+  for at, part in step.parts {
+    invariant choices.size == at
+    invariant every done in 0..at {
+      are_all_ways(choices[done], step.parts[done], step.parts[done].stated)
+    }
+
+    choices.push(find_ways(part, part.stated, edit budget))
+  }
 
   cost = letters_to_write(step.operation, choices) else fail Stuck.too_open(step)
   if cost > budget { fail Stuck.too_open(step) }
   budget -= cost
 
   tried = combinations(choices)
+  found = apply_to_each(step, wanted, tried)
+  if found.is_empty() {
+    fail Stuck.dead_end(DeadEnd { step, wanted, tried: tried.map(parts => letters_of_each(parts)) })
+  }
+
+  found
+}
+
+spec fn parts_fill_in(parts: [Frozen<Worked>], step: Step) -> Bool {
+  parts.size == step.parts.size and every at, part in step.parts { fills_in(parts[at].value, part) }
+}
+
+fn apply_to_each(step: Step, wanted: Letters?, tried: [Parts]) -> Ways {
+  proved require step.stated is none or step.stated == wanted
+  proved require wanted is not none or not step.operation.is_free
+  proved require every parts in tried { parts_fill_in(parts, step) }
+  claim every way in result { fills_in(way.value, step) and allows(wanted, way.letters) }
+  claim every parts in tried {
+    every made: Letters {
+      if follows(step.operation, inputs_from(parts), made) and allows(wanted, made) {
+        offers(result, made)
+      }
+    }
+  }
+
   var found = List<Frozen<Worked>>(), seen = Set<Letters>()
   for parts in tried {
+    invariant every letters in seen { offers(found, letters) }
+
     for letters in results(step.operation, letters_of_each(parts), wanted) {
       if seen.add(letters) {
         found.push(Frozen.of(Worked {
@@ -72,16 +160,12 @@ fn ways(step: Step, wanted: Letters?, edit budget: Int) -> List<Frozen<Worked>> 
     }
   }
 
-  if found.is_empty() {
-    fail Stuck.dead_end(DeadEnd { step, wanted, tried: tried.map(parts => letters_of_each(parts)) })
-  }
-
   found
 }
 
 // Returns an upper estimate, or none if that doesn't fit in an Int. All the ways of one part have
 // the same number of letters.
-fn letters_to_write(operation: Operation, choices: [List<Frozen<Worked>>]) -> Int? {
+fn letters_to_write(operation: Operation, choices: [Ways]) -> Int? {
   size = choices.sum(choice => choice[0].letters.size)
   positions = if operation is :insert | :delete { size } else { 1 }
   var total = try size.checked_mul(positions)
@@ -89,12 +173,53 @@ fn letters_to_write(operation: Operation, choices: [List<Frozen<Worked>>]) -> In
   total
 }
 
+spec fn is_drawn_from(parts: [Frozen<Worked>], choices: [Ways]) -> Bool {
+  parts.size == choices.size and every at, ways in choices {
+    any way in ways { identical(way, parts[at]) }
+  }
+}
+
+spec fn are_offered(inputs: [Letters], choices: [Ways]) -> Bool {
+  inputs.size == choices.size and every at, ways in choices { offers(ways, inputs[at]) }
+}
+
+spec fn includes(tried: [Parts], inputs: [Letters]) -> Bool {
+  any parts in tried { inputs_from(parts) == inputs }
+}
+
 // Returns every list that takes one item from each of the choices.
-fn combinations(choices: [List<Frozen<Worked>>]) -> List<List<Frozen<Worked>>> {
-  var found: List<List<Frozen<Worked>>> = [[]]
-  for choice in choices {
-    found = found.flat_map(earlier => choice.map(way => earlier + [way]))
+fn combinations(choices: [Ways]) -> List<Parts> {
+  claim every parts in result { is_drawn_from(parts, choices) }
+  claim every inputs: List<Letters> {
+    if are_offered(inputs, choices) { includes(result, inputs) }
+  }
+
+  var found: List<Parts> = [[]]
+  for at, choice in choices {
+    invariant every parts in found { is_drawn_from(parts, choices[..at]) }
+    invariant every inputs: List<Letters> {
+      if are_offered(inputs, choices[..at]) { includes(found, inputs) }
+    }
+
+    spec before = found
+    found = extend_each(found, choice)
+    prove every inputs: List<Letters> {
+      if are_offered(inputs, choices[..at + 1]) { includes(found, inputs) }
+    } by {
+      prove are_offered(inputs[..at], choices[..at])
+      prove includes(before, inputs[..at])
+      prove offers(choice, inputs[at])
+      prove inputs == inputs[..at] + [inputs[at]]
+    }
   }
 
   found
+}
+
+fn extend_each(earlier: [Parts], choice: Ways) -> List<Parts> {
+  claim every parts in earlier {
+    every way in choice { includes(result, inputs_from(parts) + [way.letters]) }
+  }
+
+  earlier.flat_map(parts => choice.map(way => parts + [way]))
 }
