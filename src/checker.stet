@@ -4,7 +4,7 @@ import ./letters { Letters, letters_of }
 import ./operations { Operation }
 import ./phrases { Phrase }
 import ./puzzle { Clue }
-import ./solver { Stuck, Worked }
+import ./solver { Stuck, Worked, fills_in }
 import ./word_list { WordList }
 import ./workings { Step }
 
@@ -32,6 +32,13 @@ pub type Verdict = follows | words_misused | undecided | wrong
 
 // Each check is made whatever the others find, so that one fault doesn't hide another.
 pub fn check(clue: Clue, word_list: WordList) -> Findings {
+  // If the verdict says that the letters work, the steps as written make the answer.
+  claim if result.verdict() is :follows | :words_misused {
+    result.worked is some(worked)
+      and fills_in(worked, clue.workings)
+      and worked.letters == clue.answer
+  }
+
   quotes = all_quotes(clue)
   words = clue.phrase.keys()
   var faults = List<Fault>(), worked: Worked? = none
@@ -76,6 +83,9 @@ fn unsupported(step: Step, word_list: WordList) -> Unsupported? {
 }
 
 pub fn Findings.verdict(self) -> Verdict {
+  claim (result == :follows)
+    == (@faults.is_empty() and @coverage.unused.is_empty() and @coverage.reused.is_empty())
+
   if @faults.any(fault => fault is not :stuck(:unstated(_) | :too_open(_))) { return :wrong }
   if not @faults.is_empty() { return :undecided }
   if @coverage.unused.is_empty() and @coverage.reused.is_empty() {

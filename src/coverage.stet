@@ -10,17 +10,49 @@ pub data Coverage {
   is_best: Bool = true,
 }
 
+// Whether each span is a place where the clue says the quotation at the same position.
+pub spec fn are_places(spans: [Span], clue: [Text], quotes: [List<Text>]) -> Bool {
+  spans.size == quotes.size and every at, span in spans { is_place(span, clue, quotes[at]) }
+}
+
+pub spec fn is_place(span: Span, clue: [Text], quote: [Text]) -> Bool {
+  span.start <= span.end <= clue.size and clue[span.start..span.end] == quote
+}
+
+// Whether the words pointed out are exactly those that no span covers, or more than one does.
+pub spec fn is_tally(found: Coverage, word_count: Int, spans: [Span]) -> Bool {
+  every at in 0..word_count {
+    times = spans.count(span => span.start <= at < span.end)
+    found.unused.has(at) == (times == 0) and found.reused.has(at) == (times > 1)
+  }
+}
+
 // A quotation that isn't in the clue uses none of its words.
 pub fn coverage(clue: [Text], quotes: [List<Text>]) -> Coverage {
+  // The words pointed out come from giving each quotation one place where the clue says it.
+  claim any spans: List<Span> {
+    any placed: List<List<Text>> {
+      is_permutation(placed, quotes.filter(quote => appears_in(clue, quote)))
+        and are_places(spans, clue, placed)
+        and is_tally(result, clue.size, spans)
+    }
+  }
+
   // Long quotations go first, since they have the fewest places to go.
   found = quotes.filter(quote => appears_in(clue, quote)).sorted_by(quote => -quote.size)
   (spans, is_best) = place(clue, found)
   Coverage { ..tally(clue.size, spans), is_best }
 }
 
-pub fn appears_in(clue: [Text], quote: [Text]) -> Bool { not occurrences(clue, quote).is_empty() }
+pub fn appears_in(clue: [Text], quote: [Text]) -> Bool {
+  claim result == any at in 0..=clue.size - quote.size { clue[at..at + quote.size] == quote }
+
+  not occurrences(clue, quote).is_empty()
+}
 
 fn occurrences(clue: [Text], quote: [Text]) -> List<Span> {
+  claim every span in result { is_place(span, clue, quote) }
+
   var found = List<Span>()
   for start in 0..=clue.size - quote.size {
     end = start + quote.size
@@ -31,6 +63,8 @@ fn occurrences(clue: [Text], quote: [Text]) -> List<Span> {
 }
 
 fn tally(word_count: Size, spans: [Span]) -> Coverage {
+  claim is_tally(result, word_count, spans)
+
   var unused = List<Size>(), reused = List<Size>()
   for at in 0..word_count {
     times = spans.count(span => span.start <= at < span.end)
@@ -60,10 +94,17 @@ const word_budget = 2_000_000
 // too high before that, so the first complete layout to come out of the heap is a best one. The
 // result says whether the search could be finished.
 fn place(clue: [Text], quotes: [List<Text>]) -> (List<Span>, Bool) {
+  claim are_places(result.0, clue, quotes)
+
   start = Layout { spans: [], times_used: List.filled(clue.size, 0), least_unused: 0, crowding: 0 }
   var layouts = Heap<Layout>(), seen = Set<List<Int>>(), is_best = true
   layouts.push(start, is_more_promising)
   loop {
+    invariant every layout in layouts.items() {
+      layout.spans.size <= quotes.size
+        and are_places(layout.spans, clue, quotes[..layout.spans.size])
+    }
+
     layout = layouts.pop(is_more_promising) else panic("every quotation appears in the clue")
     placed = layout.spans.size
     if placed == quotes.size { return (layout.spans, is_best) }

@@ -1,5 +1,5 @@
 // Hints for a clue whose workings hold, from the gentlest to the strongest.
-import ./letters { Letters, find_run, spell }
+import ./letters { Letters, find_run, has_run, spell }
 import ./operations { Operation }
 import ./phrases { Phrase }
 import ./solver { Worked }
@@ -14,6 +14,15 @@ pub type Hint =
   | pattern(List<Char?>)                  // some of the answer's letters, in their places
 
 pub fn hints(definitions: [Phrase], worked: Worked) -> List<Hint> {
+  // No hint holds the answer's letters in a row, or fills every square.
+  claim every hint in result {
+    if hint is :piece(_, letters) { not has_run(letters, worked.letters) }
+  }
+
+  claim every hint in result {
+    if hint is :pattern(squares) { squares.has(none) }
+  }
+
   all_hints(definitions, worked).filter(hint => not gives_away(hint, worked.letters))
 }
 
