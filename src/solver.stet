@@ -197,19 +197,17 @@ fn combinations(choices: [Ways]) -> List<Parts> {
   var found: List<Parts> = [[]]
   for at, choice in choices {
     invariant every parts in found { is_drawn_from(parts, choices[..at]) }
+
+    // No combination of the choices so far has been missed.
     invariant every inputs: List<Letters> {
       if are_offered(inputs, choices[..at]) { includes(found, inputs) }
     }
 
-    spec before = found
     found = extend_each(found, choice)
     prove every inputs: List<Letters> {
       if are_offered(inputs, choices[..at + 1]) { includes(found, inputs) }
     } by {
       prove are_offered(inputs[..at], choices[..at])
-      prove includes(before, inputs[..at])
-      prove offers(choice, inputs[at])
-      prove inputs == inputs[..at] + [inputs[at]]
     }
   }
 
