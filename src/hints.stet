@@ -57,11 +57,11 @@ fn all_hints(definitions: [Phrase], worked: Worked) -> List<Hint> {
     }
   }
 
+  found.push(pattern(worked.letters, at => at == 0))
   for step in steps {
     if step.operation != :literal { found.push(:piece(step.quotes, step.letters)) }
   }
 
-  found.push(pattern(worked.letters, at => at == 0))
   if worked.letters.size > 2 { found.push(pattern(worked.letters, at => at % 2 == 0)) }
   found
 }

@@ -18,11 +18,11 @@ test "hints get gradually stronger" {
     Find an abbreviation of "Right", in 1 letter.
     Find an abbreviation of "exercise", in 2 letters.
     Find a synonym of "animal", in 3 letters.
+    The answer fits C _ _ _ _ _
     You get R from "Right".
     You get PE from "exercise".
     Some of the pieces join to make RPE.
     You get CAT from "animal".
-    The answer fits C _ _ _ _ _
     The answer fits C _ R _ E _
     """
 }
