@@ -39,6 +39,13 @@ pub fn check(clue: Clue, word_list: WordList) -> Findings {
       and worked.letters == clue.answer
   }
 
+  // The letters are only faulted if there's no way at all to make the answer.
+  claim if result.faults.any(fault => fault is :stuck(:dead_end(_) | :other_answer(_))) {
+    every way: Worked {
+      not (fills_in(way, clue.workings) and way.letters == clue.answer)
+    }
+  }
+
   quotes = all_quotes(clue)
   words = clue.phrase.keys()
   var faults = List<Fault>(), worked: Worked? = none
