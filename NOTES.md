@@ -15,3 +15,23 @@
 5. Clue words that are unused or used twice are always pointed out, and no others are.
 6. A synonym or an abbreviation only counts if it's on the group's own list.
 7. A hint never spells out the answer.
+
+## Other rules
+- Case, accents, spaces and punctuation don't count as letters. Digits do.
+- A hyphen or an apostrophe ends a word, so the "s" of "animal's" has to be quoted too. A symbol
+  such as £ or & is a word.
+- A quotation has to be consecutive words of the clue. If it isn't, that's a fault, and it uses
+  none of them.
+- If a clue repeats a word, quotations are placed so as to leave the fewest words unused. If it
+  repeats itself too much to try every way, which takes dozens of words, the report says so, and
+  may then point out words that a better choice would have used.
+- An entry in the word list only works in the direction written, and only as its own kind.
+- A length such as (4,3) is checked by its total.
+- Every step has to make at least one letter.
+- Only the first step whose letters go wrong is reported. All other faults are reported together.
+- If trying every position would mean writing more than about ten million letters, the clue is left
+  undecided, with a request for `= LETTERS` on its inner steps. So is a clue with an inner synonym,
+  abbreviation, anagram or hidden word that doesn't give its letters. Both exit with 1.
+- Workings with a fault get no hints. Workings that only misuse words still get them.
+- A mistake in a file's syntax stops the run before any clue is checked, and so do input with no
+  clues and steps nested more than 1,000 deep.
