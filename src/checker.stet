@@ -1,9 +1,10 @@
 // Checks one clue: its letters, where they came from, and its use of the clue's words.
-import ./coverage { Coverage, appears_in }
+import ./coverage { Coverage, appears_in, comes_from_placing }
 import ./letters { Letters, letters_of }
 import ./operations { Operation }
-import ./phrases { Phrase }
+import ./phrases { Phrase, keys_in }
 import ./puzzle { Clue }
+import ./rules { is_in_clue, quotations, quoted_words }
 import ./solver { Stuck, Worked, fills_in }
 import ./word_list { WordList }
 import ./workings { Step }
@@ -46,6 +47,15 @@ pub fn check(clue: Clue, word_list: WordList) -> Findings {
     }
   }
 
+  // A quotation is faulted just if the clue doesn't say it.
+  claim every quote: Phrase {
+    result.faults.has(:misquoted(quote))
+      == (quotations(clue).has(quote) and not is_in_clue(quote, clue))
+  }
+
+  // The words pointed out come from placing all the other quotations, whatever else is wrong.
+  claim comes_from_placing(result.coverage, keys_in(clue.phrase), quoted_words(clue))
+
   quotes = all_quotes(clue)
   words = clue.phrase.keys()
   var faults = List<Fault>(), worked: Worked? = none
@@ -67,10 +77,20 @@ pub fn check(clue: Clue, word_list: WordList) -> Findings {
     none
   }
 
-  Findings { worked, faults, coverage: coverage.coverage(words, quotes.map(quote => quote.keys())) }
+  Findings { worked, faults, coverage: coverage_of(clue) }
+}
+
+fn coverage_of(clue: Clue) -> Coverage {
+  claim comes_from_placing(result, keys_in(clue.phrase), quoted_words(clue))
+
+  quotes = all_quotes(clue).map(quote => quote.keys())
+  prove quotes == quotations(clue).map(quote => keys_in(quote))
+  coverage.coverage(clue.phrase.keys(), quotes)
 }
 
 fn all_quotes(clue: Clue) -> List<Phrase> {
+  claim result == quotations(clue)
+
   clue.definitions + clue.links + clue.workings.in_order().flat_map(step => step.quotes)
 }
 

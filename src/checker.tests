@@ -43,6 +43,32 @@ test "a quotation has to be in the clue" {
   expect findings.faults == [:misquoted(Phrase("inside"))] and findings.coverage.unused == [2]
 }
 
+// Each kind of line that can have several quotations has two.
+const in_pieces = """
+  clue: Put a in ct for this pet, or feline (3)
+  answer: CAT
+  definition: "pet" "feline"
+  link: "for this" "or"
+  workings: [insert "Put" "in" [literal "a"] into [literal "ct"]]
+  """
+
+test "every piece of a definition, a link or an indicator counts" {
+  expect checked(in_pieces).1.verdict() == :follows
+  expect checked(in_pieces.replace(` "feline"`, "\ndefinition: \"feline\"")).1.verdict() == :follows
+  expect checked(in_pieces.replace(` "or"`, "\nlink: \"or\"")).1.verdict() == :follows
+
+  (word, at) = each(("Put", 0), ("in", 2), ("pet", 6), ("or", 7), ("feline", 8))
+  quote = "\"{word}\""
+  (_, left_out) = checked(in_pieces.replace(quote, ""))
+  expect left_out.coverage == Coverage { unused: [at], reused: [] }
+
+  (_, repeated) = checked(in_pieces.replace(quote, "{quote} {quote}"))
+  expect repeated.coverage == Coverage { unused: [], reused: [at] }
+
+  (_, invented) = checked(in_pieces.replace(quote, "{quote} \"zebra\""))
+  expect invented.faults == [:misquoted(Phrase("zebra"))] and invented.verdict() == :wrong
+}
+
 test "a step that doesn't say what it makes leaves the clue undecided" {
   expect findings_with(`"animal" = CAT]`, `"animal"]`).verdict() == :undecided
 }

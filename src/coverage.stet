@@ -1,4 +1,5 @@
 // Finds which of a clue's words the quotations use. Words are given by their keys.
+part proofs/coverage
 
 // The words from `start` up to `end`, which isn't included.
 pub data Span { start: Size, end: Size }
@@ -19,33 +20,43 @@ pub spec fn is_place(span: Span, clue: [Text], quote: [Text]) -> Bool {
   span.start <= span.end <= clue.size and clue[span.start..span.end] == quote
 }
 
+pub spec fn says(clue: [Text], quote: [Text]) -> Bool {
+  any at in 0..=clue.size - quote.size { clue[at..at + quote.size] == quote }
+}
+
+pub spec fn uses_of(at: Int, spans: [Span]) -> Int {
+  spans.count(span => span.start <= at < span.end)
+}
+
 // Whether the words pointed out are exactly those that no span covers, or more than one does.
 pub spec fn is_tally(found: Coverage, word_count: Int, spans: [Span]) -> Bool {
-  every at in 0..word_count {
-    times = spans.count(span => span.start <= at < span.end)
-    found.unused.has(at) == (times == 0) and found.reused.has(at) == (times > 1)
+  found.unused == range_list(0, word_count).filter(at => uses_of(at, spans) == 0)
+    and found.reused == range_list(0, word_count).filter(at => uses_of(at, spans) > 1)
+}
+
+// Whether the words pointed out come from giving each quotation one place where the clue says it.
+pub spec fn comes_from_placing(found: Coverage, clue: [Text], quotes: [List<Text>]) -> Bool {
+  any spans: List<Span> {
+    are_places(spans, clue, quotes) and is_tally(found, clue.size, spans)
   }
 }
 
 // A quotation that isn't in the clue uses none of its words.
 pub fn coverage(clue: [Text], quotes: [List<Text>]) -> Coverage {
-  // The words pointed out come from giving each quotation one place where the clue says it.
-  claim any spans: List<Span> {
-    any placed: List<List<Text>> {
-      is_permutation(placed, quotes.filter(quote => appears_in(clue, quote)))
-        and are_places(spans, clue, placed)
-        and is_tally(result, clue.size, spans)
-    }
-  }
+  claim comes_from_placing(result, clue, quotes.filter(quote => says(clue, quote)))
 
   // Long quotations go first, since they have the fewest places to go.
   found = quotes.filter(quote => appears_in(clue, quote)).sorted_by(quote => -quote.size)
   (spans, is_best) = place(clue, found)
+  spec said = quotes.filter(quote => says(clue, quote))
+  prove quotes.filter(quote => appears_in(clue, quote)) == said
+  spec unsorted = reordered(spans, clue, found, said)
+  prove are_places(unsorted, clue, said)
   Coverage { ..tally(clue.size, spans), is_best }
 }
 
 pub fn appears_in(clue: [Text], quote: [Text]) -> Bool {
-  claim result == any at in 0..=clue.size - quote.size { clue[at..at + quote.size] == quote }
+  claim result == says(clue, quote)
 
   not occurrences(clue, quote).is_empty()
 }

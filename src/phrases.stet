@@ -29,7 +29,13 @@ pub fn Phrase.new(text: Str) -> Phrase {
   Phrase { text, words }
 }
 
-pub fn Phrase.keys(self) -> List<Text> { @words.map(word => word.key) }
+pub spec fn keys_in(phrase: Phrase) -> List<Text> { phrase.words.map(word => word.key) }
+
+pub fn Phrase.keys(self) -> List<Text> {
+  claim result == keys_in(self)
+
+  @words.map(word => word.key)
+}
 
 // Text that's pasted in may have accents as separate characters, and soft hyphens.
 fn continues_word(character: Char) -> Bool {

@@ -11,8 +11,12 @@ pub data Step {
   stated: Letters?,  // what the writer says that it makes
 }
 
+pub spec fn steps_in(step: Step) -> [Step] { step.parts.flat_map(part => steps_in(part)) + [step] }
+
 // Returns the step and all those inside it, with each part before the step that uses it.
 pub fn Step.in_order(self) -> List<read Step> {
+  claim result == steps_in(self)
+
   var steps = @parts.flat_map(part => part.in_order())
   steps.push(self)
   steps
