@@ -4,7 +4,7 @@ import ./letters { Letters, letters_of }
 import ./operations { Operation }
 import ./phrases { Phrase, keys_in }
 import ./puzzle { Clue }
-import ./rules { is_in_clue, quotations, quoted_words }
+import ./rules { has_right_length, is_in_clue, quotations, quoted_words }
 import ./solver { Stuck, Worked, fills_in }
 import ./word_list { WordList }
 import ./workings { Step }
@@ -45,6 +45,12 @@ pub fn check(clue: Clue, word_list: WordList) -> Findings {
     every way: Worked {
       not (fills_in(way, clue.workings) and way.letters == clue.answer)
     }
+  }
+
+  // The length is faulted just if the clue gives one that isn't the answer's.
+  claim every length: Int {
+    result.faults.has(:wrong_length(length))
+      == (clue.length == length and not has_right_length(clue))
   }
 
   // A quotation is faulted just if the clue doesn't say it.

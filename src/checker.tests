@@ -35,6 +35,8 @@ test "a literal can't claim other letters" {
 
 test "the answer has to be as long as the clue says" {
   expect findings_with("(6)", "(2,5)").faults == [:wrong_length(7)]
+  expect findings_with("(6)", "(5)").faults == [:wrong_length(5)]
+  expect findings_with("(6)", each("(0)", "(2-3)", "(7)")).verdict() == :wrong
   expect findings_with("(6)", each("(3,3)", "")).verdict() == :follows
 }
 

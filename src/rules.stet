@@ -18,3 +18,7 @@ pub spec fn is_in_clue(quote: Phrase, clue: Clue) -> Bool {
 pub spec fn quoted_words(clue: Clue) -> [List<Text>] {
   quotations(clue).map(quote => keys_in(quote)).filter(words => says(keys_in(clue.phrase), words))
 }
+
+pub spec fn has_right_length(clue: Clue) -> Bool {
+  clue.length is none or clue.length == clue.answer.size
+}
