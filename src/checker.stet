@@ -1,13 +1,18 @@
 // Checks one clue: its letters, where they came from, and its use of the clue's words.
+part proofs/checker
+
 import ./coverage { Coverage, appears_in, comes_from_placing }
 import ./letters { Letters, letters_of }
 import ./operations { Operation }
 import ./phrases { Phrase, keys_in }
 import ./puzzle { Clue }
-import ./rules { has_right_length, is_in_clue, quotations, quoted_words }
-import ./solver { Stuck, Worked, fills_in }
+import ./rules {
+  has_right_length, is_in_clue, is_solution, is_sourced, makes_answer, may_take, quotations,
+  quoted_words,
+}
+import ./solver { Stuck, Worked, fills_in, states_enough }
 import ./word_list { WordList }
-import ./workings { Step }
+import ./workings { Step, steps_in }
 
 pub data Findings {
   worked: Worked?,  // how the steps make the answer, if they do
@@ -33,18 +38,15 @@ pub type Verdict = follows | words_misused | undecided | wrong
 
 // Each check is made whatever the others find, so that one fault doesn't hide another.
 pub fn check(clue: Clue, word_list: WordList) -> Findings {
-  // If the verdict says that the letters work, the steps as written make the answer.
+  // If the verdict says that the letters work, the steps as written make the answer, from letters
+  // that the clue or the word list gives.
   claim if result.verdict() is :follows | :words_misused {
-    result.worked is some(worked)
-      and fills_in(worked, clue.workings)
-      and worked.letters == clue.answer
+    result.worked is some(worked) and is_solution(worked, clue, word_list)
   }
 
   // The letters are only faulted if there's no way at all to make the answer.
   claim if result.faults.any(fault => fault is :stuck(:dead_end(_) | :other_answer(_))) {
-    every way: Worked {
-      not (fills_in(way, clue.workings) and way.letters == clue.answer)
-    }
+    every way: Worked { not makes_answer(way, clue) }
   }
 
   // The length is faulted just if the clue gives one that isn't the answer's.
@@ -73,10 +75,7 @@ pub fn check(clue: Clue, word_list: WordList) -> Findings {
     if not appears_in(words, quote.keys()) { faults.push(:misquoted(quote)) }
   }
 
-  outermost = Step { ..clue.workings, stated: clue.workings.stated else clue.answer }
-  for step in outermost.in_order() {
-    if unsupported(step, word_list) is some(source) { faults.push(:unsupported(source)) }
-  }
+  for source in unsupported_sources(clue, word_list) { faults.push(:unsupported(source)) }
 
   worked = solver.solve(clue.workings, clue.answer) catch stuck {
     faults.push(:stuck(stuck))
@@ -100,8 +99,31 @@ fn all_quotes(clue: Clue) -> List<Phrase> {
   clue.definitions + clue.links + clue.workings.in_order().flat_map(step => step.quotes)
 }
 
+fn unsupported_sources(clue: Clue, word_list: WordList) -> List<Unsupported> {
+  claim every way: Worked {
+    if makes_answer(way, clue) and states_enough(clue.workings) and result.is_empty() {
+      is_sourced(way, word_list)
+    }
+  }
+
+  outermost = Step { ..clue.workings, stated: clue.workings.stated else clue.answer }
+  found = outermost.in_order().filter_map(step => unsupported(step, word_list))
+  prove found.is_empty() == are_supported(outermost, word_list)
+  prove every way: Worked {
+    if makes_answer(way, clue) and states_enough(clue.workings) and found.is_empty() {
+      is_sourced(way, word_list)
+    }
+  } by {
+    supported_steps_are_sourced(way, outermost, word_list)
+  }
+
+  found
+}
+
 // A source that doesn't state its letters is left for the solver to report.
 fn unsupported(step: Step, word_list: WordList) -> Unsupported? {
+  claim (result is none) == is_supported(step, word_list)
+
   if not step.operation.is_source() { return none }
   letters = try step.stated
   quote = step.quotes[0]

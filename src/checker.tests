@@ -28,6 +28,22 @@ test "an outermost synonym is looked up with the answer" {
   expect checked(text + `synonym: "sailor" = TAR`).1.verdict() == :follows
 }
 
+test "an entry has to be for the whole quotation, and give all of its letters" {
+  entry = each(
+    `"animal's" = CAT`,
+    `"big animal" = CAT`,
+    `"animal" = CATS`,
+    `"animal" = CA`,
+    `"animal" = ACT`,
+  )
+  expect findings_with(`synonym: "animal" = CAT`, "synonym: {entry}").faults is [:unsupported(_)]
+}
+
+test "any of an entry's words and letters will do" {
+  entry = each(`"animal" = DOG, CAT`, `"pet" "ANIMAL!" = c-at, dog`)
+  expect findings_with(`synonym: "animal" = CAT`, "synonym: {entry}").verdict() == :follows
+}
+
 test "a literal can't claim other letters" {
   findings = findings_with(`[abbreviation "Right" = R]`, `[literal "Right" = R]`)
   expect findings.faults is [:unsupported(_)]

@@ -1,8 +1,12 @@
 // What it means for a clue's workings to be right. Only claims use this, and it's kept apart from
 // the checker so that one slip can't change both.
 import ./coverage { says }
+import ./letters { Letters, letters_of }
+import ./operations { Operation }
 import ./phrases { Phrase, keys_in }
 import ./puzzle { Clue }
+import ./solver { Worked, fills_in }
+import ./word_list { WordList }
 import ./workings { steps_in }
 
 // All that the definitions, the link words and the steps quote.
@@ -21,4 +25,35 @@ pub spec fn quoted_words(clue: Clue) -> [List<Text>] {
 
 pub spec fn has_right_length(clue: Clue) -> Bool {
   clue.length is none or clue.length == clue.answer.size
+}
+
+// Whether a step may take these letters from the words that it quotes. Only a source takes any.
+pub spec fn may_take(
+  operation: Operation,
+  quotes: [Phrase],
+  letters: Letters,
+  word_list: WordList,
+) -> Bool {
+  match operation {
+    :literal => quotes is [quote, ..]
+      and letters_of(quote.text) returns _
+      and letters == letters_of(quote.text)
+    :synonym | :abbreviation =>
+      quotes is [quote, ..] and word_list.gives(operation, keys_in(quote), letters)
+    else => true
+  }
+}
+
+// Whether every literal has its own letters, and every synonym and abbreviation is on the list.
+pub spec fn is_sourced(worked: Worked, word_list: WordList) -> Bool {
+  may_take(worked.operation, worked.quotes, worked.letters, word_list)
+    and every part in worked.parts { is_sourced(part.value, word_list) }
+}
+
+pub spec fn makes_answer(worked: Worked, clue: Clue) -> Bool {
+  fills_in(worked, clue.workings) and worked.letters == clue.answer
+}
+
+pub spec fn is_solution(worked: Worked, clue: Clue, word_list: WordList) -> Bool {
+  makes_answer(worked, clue) and is_sourced(worked, word_list)
 }

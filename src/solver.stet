@@ -29,6 +29,14 @@ pub spec fn allows(wanted: Letters?, letters: Letters) -> Bool {
   wanted is none or wanted == letters
 }
 
+// Whether each step inside this one states its letters, if they're the writer's choice.
+pub spec fn states_enough(step: Step) -> Bool {
+  every part in step.parts {
+    is_chosen = part.operation is :literal | :synonym | :abbreviation | :anagram | :hidden
+    (part.stated is not none or not is_chosen) and states_enough(part)
+  }
+}
+
 // Returns the step and all those inside it, with each part before the step that uses it.
 pub fn Worked.in_order(self) -> List<read Worked> {
   var steps = @parts.flat_map(part => part.in_order())
@@ -56,6 +64,7 @@ const letter_budget = 10_000_000
 
 pub fn solve(workings: Step, answer: Letters) -> Worked {
   claim if succeeds { fills_in(result, workings) and result.letters == answer }
+  claim if succeeds { states_enough(workings) }
 
   // Workings are only called wrong if there's no way at all to fill them in.
   claim if fails Stuck.dead_end(_) or fails Stuck.other_answer(_) {
@@ -94,6 +103,10 @@ spec fn are_all_ways(ways: [Frozen<Worked>], step: Step, wanted: Letters?) -> Bo
 fn find_ways(step: Step, wanted: Letters?, edit budget: Int) -> Ways {
   proved require step.stated is none or step.stated == wanted
   claim if succeeds { result.size > 0 and are_all_ways(result, step, wanted) }
+  claim if succeeds {
+    states_enough(step) and (wanted is not none or not step.operation.is_free)
+  }
+
   claim if fails Stuck.dead_end(_) {
     every other: Worked {
       not fills_in(other, step) or not allows(wanted, other.letters)
