@@ -7,8 +7,8 @@ import ./operations { Operation }
 import ./phrases { Phrase, keys_in }
 import ./puzzle { Clue }
 import ./rules {
-  has_right_length, is_in_clue, is_solution, is_sourced, makes_answer, may_take, quotations,
-  quoted_words,
+  has_right_length, is_in_clue, is_solution, is_sound, is_sourced, makes_answer, may_take,
+  quotations, quoted_words,
 }
 import ./solver { Stuck, Worked, fills_in, states_enough }
 import ./word_list { WordList }
@@ -38,6 +38,10 @@ pub type Verdict = follows | words_misused | undecided | wrong
 
 // Each check is made whatever the others find, so that one fault doesn't hide another.
 pub fn check(clue: Clue, word_list: WordList) -> Findings {
+  // Only sound workings are accepted, and they're never called wrong, by a fault of any kind.
+  claim if result.verdict() is :follows | :words_misused { is_sound(clue, word_list) }
+  claim if result.verdict() == :wrong { not is_sound(clue, word_list) }
+
   // If the verdict says that the letters work, the steps as written make the answer, from letters
   // that the clue or the word list gives.
   claim if result.verdict() is :follows | :words_misused {
@@ -64,25 +68,26 @@ pub fn check(clue: Clue, word_list: WordList) -> Findings {
   // The words pointed out come from placing all the other quotations, whatever else is wrong.
   claim comes_from_placing(result.coverage, keys_in(clue.phrase), quoted_words(clue))
 
-  quotes = all_quotes(clue)
-  words = clue.phrase.keys()
   var faults = List<Fault>(), worked: Worked? = none
   if clue.length is some(length) and length != clue.answer.size {
     faults.push(:wrong_length(length))
   }
 
-  for quote in quotes {
-    if not appears_in(words, quote.keys()) { faults.push(:misquoted(quote)) }
-  }
-
-  for source in unsupported_sources(clue, word_list) { faults.push(:unsupported(source)) }
-
+  faults += misquotations(clue).map(quote => Fault.misquoted(quote))
+  faults += unsupported_sources(clue, word_list).map(source => Fault.unsupported(source))
   worked = solver.solve(clue.workings, clue.answer) catch stuck {
     faults.push(:stuck(stuck))
     none
   }
 
   Findings { worked, faults, coverage: coverage_of(clue) }
+}
+
+fn misquotations(clue: Clue) -> List<Phrase> {
+  claim result == quotations(clue).filter(quote => not is_in_clue(quote, clue))
+
+  words = clue.phrase.keys()
+  all_quotes(clue).filter(quote => not appears_in(words, quote.keys()))
 }
 
 fn coverage_of(clue: Clue) -> Coverage {
@@ -106,6 +111,10 @@ fn unsupported_sources(clue: Clue, word_list: WordList) -> List<Unsupported> {
     }
   }
 
+  claim every way: Worked {
+    if is_solution(way, clue, word_list) { result.is_empty() }
+  }
+
   outermost = Step { ..clue.workings, stated: clue.workings.stated else clue.answer }
   found = outermost.in_order().filter_map(step => unsupported(step, word_list))
   prove found.is_empty() == are_supported(outermost, word_list)
@@ -115,6 +124,12 @@ fn unsupported_sources(clue: Clue, word_list: WordList) -> List<Unsupported> {
     }
   } by {
     supported_steps_are_sourced(way, outermost, word_list)
+  }
+
+  prove every way: Worked {
+    if is_solution(way, clue, word_list) { found.is_empty() }
+  } by {
+    sourced_steps_are_supported(way, outermost, word_list)
   }
 
   found
@@ -140,6 +155,7 @@ fn unsupported(step: Step, word_list: WordList) -> Unsupported? {
 pub fn Findings.verdict(self) -> Verdict {
   claim (result == :follows)
     == (@faults.is_empty() and @coverage.unused.is_empty() and @coverage.reused.is_empty())
+  claim (result is :follows | :words_misused) == @faults.is_empty()
 
   if @faults.any(fault => fault is not :stuck(:unstated(_) | :too_open(_))) { return :wrong }
   if not @faults.is_empty() { return :undecided }

@@ -15,6 +15,8 @@ pub spec fn quotations(clue: Clue) -> [Phrase] {
 }
 
 pub spec fn is_in_clue(quote: Phrase, clue: Clue) -> Bool {
+  opaque
+
   says(keys_in(clue.phrase), keys_in(quote))
 }
 
@@ -56,4 +58,11 @@ pub spec fn makes_answer(worked: Worked, clue: Clue) -> Bool {
 
 pub spec fn is_solution(worked: Worked, clue: Clue, word_list: WordList) -> Bool {
   makes_answer(worked, clue) and is_sourced(worked, word_list)
+}
+
+// Whether the workings are right, apart from how often they use each of the clue's words.
+pub spec fn is_sound(clue: Clue, word_list: WordList) -> Bool {
+  has_right_length(clue)
+    and (every quote in quotations(clue) { is_in_clue(quote, clue) })
+    and any worked: Worked { is_solution(worked, clue, word_list) }
 }

@@ -37,3 +37,13 @@ proof fn supported_steps_are_sourced(way: Worked, step: Step, word_list: WordLis
     supported_steps_are_sourced(way.parts[at].value, step.parts[at], word_list)
   }
 }
+
+proof fn sourced_steps_are_supported(way: Worked, step: Step, word_list: WordList) {
+  require fills_in(way, step), is_sourced(way, word_list)
+  claim are_supported(step, word_list)
+
+  support_goes_by_parts(step, word_list)
+  prove every at in 0..step.parts.size { are_supported(step.parts[at], word_list) } by {
+    sourced_steps_are_supported(way.parts[at].value, step.parts[at], word_list)
+  }
+}
