@@ -2,6 +2,7 @@
 part proofs/checker
 
 import ./coverage { Coverage, appears_in, comes_from_placing }
+import ./effort { effort }
 import ./letters { Letters, letters_of }
 import ./operations { Operation }
 import ./phrases { Phrase, keys_in }
@@ -41,6 +42,12 @@ pub fn check(clue: Clue, word_list: WordList) -> Findings {
   // Only sound workings are accepted, and they're never called wrong, by a fault of any kind.
   claim if result.verdict() is :follows | :words_misused { is_sound(clue, word_list) }
   claim if result.verdict() == :wrong { not is_sound(clue, word_list) }
+
+  // A clue gets a decision, unless a step keeps its letters back or there's too much to try. The
+  // limit is the one in NOTES.md.
+  claim if result.verdict() == :undecided {
+    not states_enough(clue.workings) or effort(clue.workings) > 10_000_000
+  }
 
   // If the verdict says that the letters work, the steps as written make the answer, from letters
   // that the clue or the word list gives.

@@ -55,6 +55,26 @@ pub spec fn is_deletion(removed: [Char], whole: [Char], made: [Char]) -> Bool {
   }
 }
 
+pub spec fn letter_count(inputs: [Letters]) -> Int { inputs.sum(input => input.size) }
+
+// Only an insertion or a deletion has a choice of positions.
+pub spec fn most_results(operation: Operation, letters: Int) -> Int {
+  if operation is :insert | :delete { letters } else { 1 }
+}
+
+pub proof fn adds_no_letters(operation: Operation, inputs: [Letters], made: [Char]) {
+  require follows(operation, inputs, made)
+  claim operation.is_free or made.size <= letter_count(inputs)
+
+  joining_keeps_letters(inputs)
+}
+
+proof fn joining_keeps_letters(inputs: [Letters]) {
+  claim inputs.flat_map(input => input).size == letter_count(inputs)
+
+  if inputs.size > 0 { joining_keeps_letters(inputs[..inputs.size - 1]) }
+}
+
 // Returns all that an operation can make from `inputs`, or only `wanted` if that's given. A free
 // operation makes nothing until it's told what is wanted.
 pub fn results(operation: Operation, inputs: [Letters], wanted: Letters?) -> List<Letters> {
@@ -69,6 +89,8 @@ pub fn results(operation: Operation, inputs: [Letters], wanted: Letters?) -> Lis
       result.has(made)
     }
   }
+
+  claim inputs.has([]) or result.size <= most_results(operation, letter_count(inputs))
 
   candidates(operation, inputs, wanted)
     .filter(made => not made.is_empty() and (wanted is none or wanted == made))

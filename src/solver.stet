@@ -1,6 +1,9 @@
 // Finds letters for every step of the workings, so that the last step makes the answer.
+part proofs/solver
+
+import ./effort { effort, letters_into, product, tries }
 import ./letters { Letters }
-import ./operations { Operation, follows, results }
+import ./operations { Operation, adds_no_letters, follows, letter_count, most_results, results }
 import ./phrases { Phrase }
 import ./workings { Step }
 
@@ -73,6 +76,10 @@ pub fn solve(workings: Step, answer: Letters) -> Worked {
     }
   }
 
+  // They're only left undecided if a step keeps its letters back, or there's too much to try.
+  claim if fails Stuck.unstated(_) { not states_enough(workings) }
+  claim if fails Stuck.too_open(_) { effort(workings) > letter_budget }
+
   wanted = workings.stated else answer
   var budget = letter_budget
   found = find_ways(workings, wanted, edit budget)
@@ -114,12 +121,23 @@ fn find_ways(step: Step, wanted: Letters?, edit budget: Int) -> Ways {
   }
 
   claim never fails Stuck.other_answer(_)
+  claim if fails Stuck.unstated(_) {
+    not states_enough(step) or wanted is none and step.operation.is_free
+  }
+
+  claim if fails Stuck.too_open(_) { effort(step) > old budget }
+  claim if succeeds { budget >= old budget - effort(step) }
+  claim if succeeds {
+    result.size <= if wanted is none { tries(step) } else { 1 }
+  }
 
   if step.operation.is_free and wanted is none { fail Stuck.unstated(step) }
 
   var choices = List<Ways>()
   for at, part in step.parts {
     invariant choices.size == at
+    invariant budget >= old budget - step.parts[..at].sum(done => effort(done))
+    invariant every done in 0..at { 0 < choices[done].size <= most_ways(step.parts[done]) }
     invariant every done in 0..at {
       are_all_ways(choices[done], step.parts[done], step.parts[done].stated)
     }
@@ -127,6 +145,7 @@ fn find_ways(step: Step, wanted: Letters?, edit budget: Int) -> Ways {
     choices.push(find_ways(part, part.stated, edit budget))
   }
 
+  proof cost_is_bounded(step, choices)
   cost = letters_to_write(step.operation, choices) else fail Stuck.too_open(step)
   if cost > budget { fail Stuck.too_open(step) }
   budget -= cost
@@ -148,6 +167,7 @@ fn apply_to_each(step: Step, wanted: Letters?, tried: [Parts]) -> Ways {
   proved require step.stated is none or step.stated == wanted
   proved require wanted is not none or not step.operation.is_free
   proved require every parts in tried { parts_fill_in(parts, step) }
+  proved require states_enough(step)
   claim every way in result { fills_in(way.value, step) and allows(wanted, way.letters) }
   claim every parts in tried {
     every made: Letters {
@@ -157,11 +177,20 @@ fn apply_to_each(step: Step, wanted: Letters?, tried: [Parts]) -> Ways {
     }
   }
 
-  var found = List<Frozen<Worked>>(), seen = Set<Letters>()
-  for parts in tried {
-    invariant every letters in seen { offers(found, letters) }
+  claim wanted is none or result.size <= 1
+  claim result.size <= most_results(step.operation, letters_into(step)) * tried.size
 
-    for letters in results(step.operation, letters_of_each(parts), wanted) {
+  var found = List<Frozen<Worked>>(), seen = Set<Letters>()
+  for at, parts in tried {
+    invariant every letters in seen { offers(found, letters) }
+    invariant if wanted is some(only) { found.size <= Int(seen.has(only)) }
+    invariant found.size <= most_results(step.operation, letters_into(step)) * at
+
+    proof parts_are_short(parts, step)
+    spec earlier = found.size
+    for done, letters in results(step.operation, letters_of_each(parts), wanted) {
+      invariant found.size <= earlier + done
+
       if seen.add(letters) {
         found.push(Frozen.of(Worked {
           operation: step.operation,
@@ -179,10 +208,26 @@ fn apply_to_each(step: Step, wanted: Letters?, tried: [Parts]) -> Ways {
 // Returns an upper estimate, or none if that doesn't fit in an Int. All the ways of one part have
 // the same number of letters.
 fn letters_to_write(operation: Operation, choices: [Ways]) -> Int? {
+  proved require every choice in choices { choice.size > 0 }
+  claim if result is some(cost) {
+    cost == exact_cost(operation, choices)
+  } else {
+    exact_cost(operation, choices) > Int.max_value()
+  }
+
   size = choices.sum(choice => choice[0].letters.size)
   positions = if operation is :insert | :delete { size } else { 1 }
+  prove size == choices.sum(choice => choice.first()?.letters.size else 0)
+  proof combinations_grow(choices, 0)
   var total = try size.checked_mul(positions)
-  for choice in choices { total = try total.checked_mul(choice.size) }
+  for at, choice in choices {
+    invariant total == size * positions * combination_count(choices[..at])
+
+    proof combinations_grow(choices, at + 1)
+    prove combination_count(choices[..at + 1]) == combination_count(choices[..at]) * choice.size
+    total = try total.checked_mul(choice.size)
+  }
+
   total
 }
 
@@ -202,6 +247,7 @@ spec fn includes(tried: [Parts], inputs: [Letters]) -> Bool {
 
 // Returns every list that takes one item from each of the choices.
 fn combinations(choices: [Ways]) -> List<Parts> {
+  claim result.size == combination_count(choices)
   claim every parts in result { is_drawn_from(parts, choices) }
   claim every inputs: List<Letters> {
     if are_offered(inputs, choices) { includes(result, inputs) }
@@ -209,6 +255,7 @@ fn combinations(choices: [Ways]) -> List<Parts> {
 
   var found: List<Parts> = [[]]
   for at, choice in choices {
+    invariant found.size == combination_count(choices[..at])
     invariant every parts in found { is_drawn_from(parts, choices[..at]) }
 
     // No combination of the choices so far has been missed.
@@ -228,6 +275,7 @@ fn combinations(choices: [Ways]) -> List<Parts> {
 }
 
 fn extend_each(earlier: [Parts], choice: Ways) -> List<Parts> {
+  claim result.size == earlier.size * choice.size
   claim every parts in earlier {
     every way in choice { includes(result, inputs_from(parts) + [way.letters]) }
   }
