@@ -35,3 +35,68 @@ pub spec fn product(numbers: [Int]) -> Int {
   last = numbers.last() else return 1
   product(numbers[..numbers.size - 1]) * last
 }
+
+// What the limit means for a real clue: it's far from being left undecided.
+pub proof fn ordinary_workings_take_little_effort(workings: Step) {
+  require step_count(workings) <= 25, choice_count(workings) <= 3, has_short_steps(workings)
+  claim effort(workings) <= 10_000_000
+
+  effort_per_step(workings)
+}
+
+pub spec fn step_count(step: Step) -> Int { 1 + step.parts.sum(part => step_count(part)) }
+
+// How many of the steps are insertions or deletions.
+pub spec fn choice_count(step: Step) -> Int {
+  claim result >= 0
+
+  Int(step.operation is :insert | :delete) + step.parts.sum(part => choice_count(part))
+}
+
+pub spec fn has_short_steps(step: Step) -> Bool {
+  letters_into(step) <= 25 and every part in step.parts { has_short_steps(part) }
+}
+
+proof fn effort_per_step(step: Step) {
+  require choice_count(step) <= 3, has_short_steps(step)
+  claim tries(step) <= positions_in(choice_count(step))
+  claim effort(step) <= 25 * positions_in(3) * step_count(step)
+
+  prove every part in step.parts { choice_count(part) <= 3 }
+  prove every part in step.parts {
+    tries(part) <= positions_in(choice_count(part)) and effort(part) <= 390_625 * step_count(part)
+  } by {
+    effort_per_step(part)
+  }
+
+  ways = step.parts.map(part => if part.stated is none { tries(part) } else { 1 })
+  counts = step.parts.map(part => choice_count(part))
+  prove counts.sum() == step.parts.sum(part => choice_count(part))
+  positions_multiply(ways, counts)
+  prove tries(step) <= positions_in(choice_count(step))
+  prove letters_into(step) * tries(step) <= 390_625
+  prove step.parts.sum(part => effort(part)) <= 390_625 * step.parts.sum(part => step_count(part))
+}
+
+// The ways to choose among 25 positions in each of up to three steps.
+spec fn positions_in(choices: Int) -> Int {
+  match choices {
+    0 => 1
+    1 => 25
+    2 => 625
+    else => 15_625
+  }
+}
+
+proof fn positions_multiply(ways: [Int], counts: [Int]) {
+  require ways.size == counts.size, counts.sum() <= 3
+  require every at, count in counts { count >= 0 and 0 <= ways[at] <= positions_in(count) }
+  claim 0 <= product(ways) <= positions_in(counts.sum())
+
+  if counts.last() is some(last) {
+    positions_multiply(ways[..ways.size - 1], counts[..counts.size - 1])
+    earlier = counts[..counts.size - 1].sum()
+    prove earlier >= 0 and earlier + last == counts.sum()
+    prove product(ways) <= positions_in(earlier) * positions_in(last)
+  }
+}
