@@ -163,14 +163,37 @@ fn Layout.extended(self, span: Span, clue: [Text], remaining: [List<Text>]) -> L
 
 // Counts the words that would stay unused even if each remaining word could be placed on its own.
 fn unused_at_best(clue: [Text], times_used: [Int], remaining: [List<Text>]) -> Int {
+  claim result == estimate(clue, times_used, remaining)
+
   var spare = Map<Str, Int>()
   for at, word in clue {
+    invariant every other: Text {
+      (spare.get(other) else 0) == free_count(other, clue[..at], times_used)
+    }
+
     if times_used[at] == 0 { spare.increment(word) }
   }
 
-  for quote in remaining {
-    for word in quote { spare.get_or_insert(word, 0) -= 1 }
+  for done, quote in remaining {
+    invariant every other in clue { free_count(other, clue, times_used) == 0 or spare.has(other) }
+    invariant every other: Text {
+      (spare.get(other) else 0)
+        == free_count(other, clue, times_used) - quoted_count(other, remaining[..done])
+    }
+
+    for at, word in quote {
+      invariant every other: Text {
+        (spare.get(other) else 0)
+          == free_count(other, clue, times_used)
+            - quoted_count(other, remaining[..done])
+            - quote[..at].count_of(other)
+      }
+
+      spare.get_or_insert(word, 0) -= 1
+    }
   }
 
+  prove every word in clue { free_count(word, clue, times_used) == 0 or spare.has(word) }
+  proof estimate_by_words(spare.entry_list().map(entry => entry.key), clue, times_used, remaining)
   spare.values().sum(count => max(count, 0))
 }
