@@ -1,7 +1,7 @@
 // Checks one clue: its letters, where they came from, and its use of the clue's words.
 part proofs/checker
 
-import ./coverage { Coverage, appears_in, comes_from_placing }
+import ./coverage { Coverage, appears_in, comes_from_placing, is_fair }
 import ./effort { effort }
 import ./letters { Letters, letters_of }
 import ./operations { Operation }
@@ -75,6 +75,11 @@ pub fn check(clue: Clue, word_list: WordList) -> Findings {
   // The words pointed out come from placing all the other quotations, whatever else is wrong.
   claim comes_from_placing(result.coverage, keys_in(clue.phrase), quoted_words(clue))
 
+  // If the search was finished, no other placing would have done better.
+  claim if result.coverage.is_best {
+    is_fair(result.coverage, keys_in(clue.phrase), quoted_words(clue))
+  }
+
   var faults = List<Fault>(), worked: Worked? = none
   if clue.length is some(length) and length != clue.answer.size {
     faults.push(:wrong_length(length))
@@ -99,6 +104,7 @@ fn misquotations(clue: Clue) -> List<Phrase> {
 
 fn coverage_of(clue: Clue) -> Coverage {
   claim comes_from_placing(result, keys_in(clue.phrase), quoted_words(clue))
+  claim if result.is_best { is_fair(result, keys_in(clue.phrase), quoted_words(clue)) }
 
   quotes = all_quotes(clue).map(quote => quote.keys())
   prove quotes == quotations(clue).map(quote => keys_in(quote))

@@ -1,5 +1,5 @@
 // Finds which of a clue's words the quotations use. Words are given by their keys.
-part proofs/coverage
+part proofs/estimate, proofs/search
 
 // The words from `start` up to `end`, which isn't included.
 pub data Span { start: Size, end: Size }
@@ -41,18 +41,43 @@ pub spec fn comes_from_placing(found: Coverage, clue: [Text], quotes: [List<Text
   }
 }
 
+pub spec fn unused_count(word_count: Int, spans: [Span]) -> Int {
+  range_list(0, word_count).count(at => uses_of(at, spans) == 0)
+}
+
+pub spec fn uses_each_once(word_count: Int, spans: [Span]) -> Bool {
+  every at in 0..word_count { uses_of(at, spans) == 1 }
+}
+
+// Whether no placing would leave fewer words unused, and no word at all is pointed out if some
+// placing uses each word once.
+pub spec fn is_fair(found: Coverage, clue: [Text], quotes: [List<Text>]) -> Bool {
+  every other: List<Span> {
+    if are_places(other, clue, quotes) {
+      found.unused.size <= unused_count(clue.size, other)
+        and (not uses_each_once(clue.size, other) or found.unused.size + found.reused.size == 0)
+    }
+  }
+}
+
 // A quotation that isn't in the clue uses none of its words.
 pub fn coverage(clue: [Text], quotes: [List<Text>]) -> Coverage {
-  claim comes_from_placing(result, clue, quotes.filter(quote => says(clue, quote)))
+  spec said = quotes.filter(quote => says(clue, quote))
+  claim comes_from_placing(result, clue, said)
+  claim if result.is_best { is_fair(result, clue, said) }
 
   // Long quotations go first, since they have the fewest places to go.
   found = quotes.filter(quote => appears_in(clue, quote)).sorted_by(quote => -quote.size)
-  (spans, is_best) = place(clue, found)
-  spec said = quotes.filter(quote => says(clue, quote))
   prove quotes.filter(quote => appears_in(clue, quote)) == said
+  (spans, is_best) = place(clue, found)
+  tallied = Coverage { ..tally(clue.size, spans), is_best }
   spec unsorted = reordered(spans, clue, found, said)
-  prove are_places(unsorted, clue, said)
-  Coverage { ..tally(clue.size, spans), is_best }
+  prove are_places(unsorted, clue, said) and is_tally(tallied, clue.size, unsorted)
+  prove if is_best { is_fair(tallied, clue, said) } by {
+    fewest_is_fair(tallied, spans, clue, found, said)
+  }
+
+  tallied
 }
 
 pub fn appears_in(clue: [Text], quote: [Text]) -> Bool {
@@ -61,8 +86,18 @@ pub fn appears_in(clue: [Text], quote: [Text]) -> Bool {
   not occurrences(clue, quote).is_empty()
 }
 
+pub spec fn starts_of(clue: [Text], quote: [Text]) -> [Int] {
+  range_list(0, clue.size - quote.size + 1).filter(at => clue[at..at + quote.size] == quote)
+}
+
+spec fn are_all_places(spans: [Span], clue: [Text], quote: [Text]) -> Bool {
+  spans.map(span => Int(span.start)) == starts_of(clue, quote)
+    and every span in spans { is_place(span, clue, quote) }
+}
+
 fn occurrences(clue: [Text], quote: [Text]) -> List<Span> {
-  claim every span in result { is_place(span, clue, quote) }
+  claim are_all_places(result, clue, quote)
+  claim result.is_empty() != says(clue, quote)
 
   var found = List<Span>()
   for start in 0..=clue.size - quote.size {
@@ -98,6 +133,12 @@ type Layout {
 // this many words, in all the layouts seen, the search just follows its most promising choice.
 const word_budget = 2_000_000
 
+spec fn is_longest_first(quotes: [List<Text>]) -> Bool {
+  every later in 0..quotes.size {
+    every at in 0..later { quotes[at].size >= quotes[later].size }
+  }
+}
+
 // Gives each quotation a place in the clue, so that as few words as possible are left unused. A
 // word may appear twice in a clue, so taking the first match could blame workings that are right.
 //
@@ -105,20 +146,32 @@ const word_budget = 2_000_000
 // too high before that, so the first complete layout to come out of the heap is a best one. The
 // result says whether the search could be finished.
 fn place(clue: [Text], quotes: [List<Text>]) -> (List<Span>, Bool) {
+  proved require is_longest_first(quotes) and every quote in quotes { says(clue, quote) }
   claim are_places(result.0, clue, quotes)
+  claim if result.1 {
+    unused_count(clue.size, result.0) <= fewest_after([], clue, quotes)
+  }
 
-  start = Layout { spans: [], times_used: List.filled(clue.size, 0), least_unused: 0, crowding: 0 }
-  var layouts = Heap<Layout>(), seen = Set<List<Int>>(), is_best = true
-  layouts.push(start, is_more_promising)
+  var layouts = Heap<Layout>(), seen = Set<(Size, List<Int>)>(), is_best = true
+  layouts.push(Layout.empty(clue, quotes), is_more_promising)
+
+  // No layout that's on course has been seen beyond this depth, so `seen` can't hide the next one.
+  spec var depth = 0
   loop {
-    invariant every layout in layouts.items() {
-      layout.spans.size <= quotes.size
-        and are_places(layout.spans, clue, quotes[..layout.spans.size])
+    invariant every layout in layouts.items() { is_layout(layout, clue, quotes) }
+    invariant is_heap(layouts.items(), is_more_promising)
+    invariant if is_best { has_lead(layouts.items(), depth, clue, quotes) }
+    invariant every key in seen {
+      key.0 <= depth or not is_on_course(key.0, key.1, clue, quotes)
     }
 
     layout = layouts.pop(is_more_promising) else panic("every quotation appears in the clue")
     placed = layout.spans.size
-    if placed == quotes.size { return (layout.spans, is_best) }
+    prove if is_best { layout.least_unused <= fewest_after([], clue, quotes) }
+    if placed == quotes.size {
+      proof no_placing_beats_fewest(layout.spans, clue, quotes)
+      return (layout.spans, is_best)
+    }
 
     if not is_best or seen.size * clue.size > word_budget {
       if not layouts.is_empty() { is_best = false }
@@ -126,19 +179,82 @@ fn place(clue: [Text], quotes: [List<Text>]) -> (List<Span>, Bool) {
       seen.clear()
     }
 
-    for span in layout.places_to_try(clue, quotes[placed]) {
-      next = layout.extended(span, clue, quotes[placed + 1..])
-      if seen.add(next.times_used) { layouts.push(next, is_more_promising) }
+    successors = layout.successors(clue, quotes)
+    for at, next in successors {
+      invariant every other in layouts.items() { is_layout(other, clue, quotes) }
+      invariant is_heap(layouts.items(), is_more_promising)
+      invariant if is_best {
+        has_lead(layouts.items(), depth, clue, quotes)
+          or has_lead(successors[at..], depth + 1, clue, quotes)
+      }
+
+      invariant every key in seen {
+        key.0 <= depth or not is_on_course(key.0, key.1, clue, quotes)
+      }
+
+      if seen.add((next.spans.size, next.times_used)) {
+        layouts.push(next, is_more_promising)
+        spec depth = if is_on_course(next.spans.size, next.times_used, clue, quotes) {
+          max(depth, next.spans.size)
+        } else {
+          depth
+        }
+      }
     }
   }
 }
 
+fn Layout.empty(clue: [Text], quotes: [List<Text>]) -> Layout {
+  claim is_layout(result, clue, quotes) and result.spans.is_empty()
+  claim is_on_course(0, result.times_used, clue, quotes)
+
+  times_used = List.filled(clue.size, 0)
+  prove times_used == uses_of_each(clue.size, [])
+  Layout {
+    spans: [],
+    times_used,
+    least_unused: unused_at_best(clue, times_used, quotes),
+    crowding: 0,
+  }
+}
+
+// Returns a layout for each place that's worth trying for the next quotation.
+fn Layout.successors(self, clue: [Text], quotes: [List<Text>]) -> List<Layout> {
+  proved require is_longest_first(quotes) and every quote in quotes { says(clue, quote) }
+  proved require is_layout(self, clue, quotes) and @spans.size < quotes.size
+  claim every next in result {
+    is_layout(next, clue, quotes) and next.spans.size == @spans.size + 1
+  }
+
+  claim if is_on_course(@spans.size, @times_used, clue, quotes) {
+    has_lead(result, @spans.size + 1, clue, quotes)
+  }
+
+  @places_to_try(clue, quotes[@spans.size..]).map(span => @extended(span, clue, quotes))
+}
+
 // Single words are placed last, so there's nothing to gain by trying more than the freest place.
-fn Layout.places_to_try(self, clue: [Text], quote: [Text]) -> List<Span> {
+fn Layout.places_to_try(self, clue: [Text], remaining: [List<Text>]) -> List<Span> {
+  proved require remaining.size > 0 and says(clue, remaining[0]) and is_longest_first(remaining)
+  proved require @times_used.size == clue.size and every times in @times_used { times >= 0 }
+  claim every span in result { is_place(span, clue, remaining[0]) }
+  claim any span in result { loses_nothing(span, clue, @times_used, remaining) }
+
+  quote = remaining[0]
   spans = occurrences(clue, quote)
   if quote.size == 1 and spans.min_by(span => @times_used[span.start]) is some(freest) {
+    prove every at, word in clue {
+      if word == clue[freest.start] { @times_used[freest.start] <= @times_used[at] }
+    } by {
+      prove clue[at..at + 1] == quote
+      prove starts_of(clue, quote).has(at)
+      prove any span in spans { span.start == at }
+    }
+
+    proof freest_place_loses_nothing(freest, clue, @times_used, remaining)
     [freest]
   } else {
+    proof some_place_loses_nothing(spans, clue, @times_used, remaining)
     spans
   }
 }
@@ -150,14 +266,21 @@ fn Layout.rank(self) -> (Int, Int, Int, Int) {
   (@least_unused, -@spans.size, @crowding, @spans.last()?.start else 0)
 }
 
-fn Layout.extended(self, span: Span, clue: [Text], remaining: [List<Text>]) -> Layout {
+fn Layout.extended(self, span: Span, clue: [Text], quotes: [List<Text>]) -> Layout {
+  proved require is_layout(self, clue, quotes) and @spans.size < quotes.size
+  proved require is_place(span, clue, quotes[@spans.size])
+  claim is_layout(result, clue, quotes)
+  claim result.spans == @spans + [span] and result.times_used == with_span(@times_used, span)
+
   var times_used = @times_used, crowding = @crowding
   for at in span.start..span.end {
     crowding += times_used[at]
     times_used[at] += 1
   }
 
-  least_unused = unused_at_best(clue, times_used, remaining)
+  prove times_used == with_span(@times_used, span)
+  proof one_more_span(clue.size, @spans, span)
+  least_unused = unused_at_best(clue, times_used, quotes[@spans.size + 1..])
   Layout { spans: @spans + [span], times_used, least_unused, crowding }
 }
 

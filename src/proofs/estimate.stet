@@ -1,17 +1,5 @@
-// Why the search in coverage.stet can be trusted. None of this runs.
+// Why `unused_at_best` is never too high, and is exact at the end. None of this runs.
 part of coverage
-
-// The same places, for the same quotations in another order.
-spec fn reordered(spans: [Span], clue: [Text], from: [List<Text>], to: [List<Text>]) -> [Span] {
-  require are_places(spans, clue, from), is_permutation(from, to)
-  claim are_places(result, clue, to)
-  claim every at in 0..clue.size { uses_of(at, result) == uses_of(at, spans) }
-  decreases to.size
-
-  last = to.last() else return []
-  at = from.find(last) else return []
-  reordered(spans.without(at), clue, from.without(at), to[..to.size - 1]) + [spans[at]]
-}
 
 // How many of the clue's copies of a word haven't been used yet.
 spec fn free_count(word: Text, clue: [Text], times_used: [Int]) -> Int {
@@ -83,7 +71,7 @@ proof fn estimate_by_words(
 }
 
 // Once every quotation is placed, the estimate is exact.
-pub proof fn estimate_is_exact(clue: [Text], times_used: [Int]) {
+proof fn estimate_is_exact(clue: [Text], times_used: [Int]) {
   claim estimate(clue, times_used, [])
     == range_list(0, clue.size).count(at => times_used.get(at) == 0)
 
@@ -111,12 +99,16 @@ proof fn free_counts_add_up(words: [Text], clue: [Text], times_used: [Int]) {
   }
 }
 
-spec fn with_span(times_used: [Int], span: Span) -> [Int] {
-  range_list(0, times_used.size).map(at => times_used[at] + Int(span.start <= at < span.end))
+spec fn with_run(times_used: [Int], start: Int, end: Int) -> [Int] {
+  range_list(0, times_used.size).map(at => times_used[at] + Int(start <= at < end))
 }
 
-// So the estimate is never too high.
-pub proof fn estimate_never_falls(
+spec fn with_span(times_used: [Int], span: Span) -> [Int] {
+  with_run(times_used, span.start, span.end)
+}
+
+// It ends up exact, so this shows that it's never too high.
+proof fn estimate_never_falls(
   clue: [Text],
   times_used: [Int],
   remaining: [List<Text>],
