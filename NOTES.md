@@ -24,7 +24,8 @@
   none of them.
 - If a clue repeats a word, quotations are placed so as to leave the fewest words unused. If it
   repeats itself too much to try every way, which takes dozens of words, the report says so, and
-  may then point out words that a better choice would have used.
+  may then point out words that a better choice would have used. That can't happen unless its words,
+  times its quotations, times the ways to place those of several words, come to over two million.
 - An entry in the word list only works in the direction written, and only as its own kind.
 - A length such as (4,3) is checked by its total.
 - Every step has to make at least one letter.

@@ -1,7 +1,7 @@
 // Checks one clue: its letters, where they came from, and its use of the clue's words.
 part proofs/checker
 
-import ./coverage { Coverage, appears_in, comes_from_placing, is_fair }
+import ./coverage { Coverage, appears_in, comes_from_placing, is_fair, search_size }
 import ./effort { effort }
 import ./letters { Letters, letters_of }
 import ./operations { Operation }
@@ -80,6 +80,9 @@ pub fn check(clue: Clue, word_list: WordList) -> Findings {
     is_fair(result.coverage, keys_in(clue.phrase), quoted_words(clue))
   }
 
+  // It's finished unless the clue repeats itself past the limit in NOTES.md.
+  claim result.coverage.is_best or search_size(keys_in(clue.phrase), quoted_words(clue)) > 2_000_000
+
   var faults = List<Fault>(), worked: Worked? = none
   if clue.length is some(length) and length != clue.answer.size {
     faults.push(:wrong_length(length))
@@ -104,6 +107,7 @@ fn misquotations(clue: Clue) -> List<Phrase> {
 
 fn coverage_of(clue: Clue) -> Coverage {
   claim comes_from_placing(result, keys_in(clue.phrase), quoted_words(clue))
+  claim result.is_best or search_size(keys_in(clue.phrase), quoted_words(clue)) > 2_000_000
   claim if result.is_best { is_fair(result, keys_in(clue.phrase), quoted_words(clue)) }
 
   quotes = all_quotes(clue).map(quote => quote.keys())

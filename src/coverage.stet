@@ -1,5 +1,7 @@
 // Finds which of a clue's words the quotations use. Words are given by their keys.
-part proofs/estimate, proofs/search
+part proofs/estimate, proofs/search, proofs/search_size
+
+import ./effort { product }
 
 // The words from `start` up to `end`, which isn't included.
 pub data Span { start: Size, end: Size }
@@ -60,11 +62,22 @@ pub spec fn is_fair(found: Coverage, clue: [Text], quotes: [List<Text>]) -> Bool
   }
 }
 
+// A limit on the words in all the layouts that a search for the best placing could look at.
+pub spec fn search_size(clue: [Text], quotes: [List<Text>]) -> Int {
+  clue.size * quotes.size * product(quotes.map(quote => choices_for(clue, quote)))
+}
+
+// A single word needs no search, however often the clue says it.
+pub spec fn choices_for(clue: [Text], quote: [Text]) -> Int {
+  if quote.size == 1 { 1 } else { max(starts_of(clue, quote).size, 1) }
+}
+
 // A quotation that isn't in the clue uses none of its words.
 pub fn coverage(clue: [Text], quotes: [List<Text>]) -> Coverage {
   spec said = quotes.filter(quote => says(clue, quote))
   claim comes_from_placing(result, clue, said)
   claim if result.is_best { is_fair(result, clue, said) }
+  claim result.is_best or search_size(clue, said) > word_budget
 
   // Long quotations go first, since they have the fewest places to go.
   found = quotes.filter(quote => appears_in(clue, quote)).sorted_by(quote => -quote.size)
@@ -77,6 +90,7 @@ pub fn coverage(clue: [Text], quotes: [List<Text>]) -> Coverage {
     fewest_is_fair(tallied, spans, clue, found, said)
   }
 
+  proof search_size_is_enough(clue, found, said)
   tallied
 }
 
@@ -152,6 +166,9 @@ fn place(clue: [Text], quotes: [List<Text>]) -> (List<Span>, Bool) {
     unused_count(clue.size, result.0) <= fewest_after([], clue, quotes)
   }
 
+  spec most_layouts = layouts_after(0, clue, quotes)
+  claim result.1 or most_layouts * clue.size > word_budget
+
   var layouts = Heap<Layout>(), seen = Set<(Size, List<Int>)>(), is_best = true
   layouts.push(Layout.empty(clue, quotes), is_more_promising)
 
@@ -164,6 +181,9 @@ fn place(clue: [Text], quotes: [List<Text>]) -> (List<Span>, Bool) {
     invariant every key in seen {
       key.0 <= depth or not is_on_course(key.0, key.1, clue, quotes)
     }
+
+    invariant is_best or most_layouts * clue.size > word_budget
+    invariant seen.size + layouts_to_come(layouts.items(), clue, quotes) <= most_layouts
 
     layout = layouts.pop(is_more_promising) else panic("every quotation appears in the clue")
     placed = layout.spans.size
@@ -191,6 +211,13 @@ fn place(clue: [Text], quotes: [List<Text>]) -> (List<Span>, Bool) {
       invariant every key in seen {
         key.0 <= depth or not is_on_course(key.0, key.1, clue, quotes)
       }
+
+      invariant seen.size
+          + layouts_to_come(layouts.items(), clue, quotes)
+          + successors.size
+          - at
+          + layouts_to_come(successors[at..], clue, quotes)
+        <= most_layouts
 
       if seen.add((next.spans.size, next.times_used)) {
         layouts.push(next, is_more_promising)
@@ -230,7 +257,13 @@ fn Layout.successors(self, clue: [Text], quotes: [List<Text>]) -> List<Layout> {
     has_lead(result, @spans.size + 1, clue, quotes)
   }
 
-  @places_to_try(clue, quotes[@spans.size..]).map(span => @extended(span, clue, quotes))
+  claim result.size + layouts_to_come(result, clue, quotes)
+    <= layouts_after(@spans.size, clue, quotes)
+
+  found = @places_to_try(clue, quotes[@spans.size..]).map(span => @extended(span, clue, quotes))
+  prove layouts_to_come(found, clue, quotes)
+    <= found.size * layouts_after(@spans.size + 1, clue, quotes)
+  found
 }
 
 // Single words are placed last, so there's nothing to gain by trying more than the freest place.
@@ -238,6 +271,7 @@ fn Layout.places_to_try(self, clue: [Text], remaining: [List<Text>]) -> List<Spa
   proved require remaining.size > 0 and says(clue, remaining[0]) and is_longest_first(remaining)
   proved require @times_used.size == clue.size and every times in @times_used { times >= 0 }
   claim every span in result { is_place(span, clue, remaining[0]) }
+  claim result.size <= choices_for(clue, remaining[0])
   claim any span in result { loses_nothing(span, clue, @times_used, remaining) }
 
   quote = remaining[0]
