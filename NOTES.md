@@ -14,7 +14,8 @@
 4. Workings that can make the answer are never called wrong: every position is considered first.
 5. Clue words that are unused or used twice are always pointed out, and no others are.
 6. A synonym or an abbreviation only counts if it's on the group's own list.
-7. A hint never spells out the answer.
+7. The letters that a hint gives never contain the answer, and a pattern never fills every square.
+   A hint may quote the clue's own words, even if they contain the answer, and quotes nothing else.
 
 ## Other rules
 - Case, accents, spaces and punctuation don't count as letters. Digits do.
@@ -33,6 +34,7 @@
 - If trying every position would mean writing more than about ten million letters, the clue is left
   undecided, with a request for `= LETTERS` on its inner steps. So is a clue with an inner synonym,
   abbreviation, anagram or hidden word that doesn't give its letters. Both exit with 1.
+- The fixed wording of a hint is the same whatever the answer, even if that's LETTERS or ANAGRAM.
 - Workings with a fault get no hints. Workings that only misuse words still get them.
 - A mistake in a file's syntax stops the run before any clue is checked, and so do input with no
   clues and steps nested more than 1,000 deep.

@@ -37,6 +37,14 @@ pub data Unsupported {
 
 pub type Verdict = follows | words_misused | undecided | wrong
 
+// Whether findings that have no fault make this clue's answer, and quote only its words.
+pub spec fn Findings.fit(self, clue: Clue) -> Bool {
+  not @faults.is_empty()
+    or @worked is some(worked)
+      and makes_answer(worked, clue)
+      and every quote in quotations(clue) { is_in_clue(quote, clue) }
+}
+
 // Each check is made whatever the others find, so that one fault doesn't hide another.
 pub fn check(clue: Clue, word_list: WordList) -> Findings {
   // Only sound workings are accepted, and they're never called wrong, by a fault of any kind.
@@ -82,6 +90,8 @@ pub fn check(clue: Clue, word_list: WordList) -> Findings {
 
   // It's finished unless the clue repeats itself past the limit in NOTES.md.
   claim result.coverage.is_best or search_size(keys_in(clue.phrase), quoted_words(clue)) > 2_000_000
+
+  claim result.fit(clue)
 
   var faults = List<Fault>(), worked: Worked? = none
   if clue.length is some(length) and length != clue.answer.size {

@@ -2,7 +2,7 @@
 import ./letters { Letters, find_run, has_run, spell }
 import ./operations { Operation }
 import ./phrases { Phrase }
-import ./solver { Worked }
+import ./solver { Worked, has_quote }
 import ./wording { quoted, series }
 
 pub type Hint =
@@ -13,15 +13,34 @@ pub type Hint =
   | piece(List<Phrase>, Letters)          // what one step makes
   | pattern(List<Char?>)                  // some of the answer's letters, in their places
 
-pub fn hints(definitions: [Phrase], worked: Worked) -> List<Hint> {
-  // No hint holds the answer's letters in a row, or fills every square.
-  claim every hint in result {
-    if hint is :piece(_, letters) { not has_run(letters, worked.letters) }
+// Whether a hint gives no letters that contain the answer, and leaves a square blank. The words
+// that it quotes may well contain it, as "start" does STAR.
+pub spec fn keeps_back(hint: Hint, answer: [Char]) -> Bool {
+  match hint {
+    :definition(_) | :devices(_) | :indicator(_, _) | :source(_, _, _) => true
+    :piece(_, letters) => not has_run(letters, answer)
+    :pattern(squares) => squares.size == answer.size and squares.has(none)
   }
+}
 
-  claim every hint in result {
-    if hint is :pattern(squares) { squares.has(none) }
+pub spec fn quoted_by(hint: Hint) -> [Phrase] {
+  match hint {
+    :definition(quotes) | :indicator(quotes, _) | :source(quotes, _, _) | :piece(quotes, _) =>
+      quotes
+    :devices(_) | :pattern(_) => []
   }
+}
+
+// Whether a hint quotes nothing but the definitions and what the steps quote, and any pattern has a
+// square for each letter.
+pub spec fn is_about(hint: Hint, definitions: [Phrase], worked: Worked) -> Bool {
+  if hint is :pattern(squares) { return squares.size == worked.letters.size }
+  every quote in quoted_by(hint) { definitions.has(quote) or has_quote(worked, quote) }
+}
+
+pub fn hints(definitions: [Phrase], worked: Worked) -> List<Hint> {
+  claim every hint in result { keeps_back(hint, worked.letters) }
+  claim every hint in result { is_about(hint, definitions, worked) }
 
   all_hints(definitions, worked).filter(hint => not gives_away(hint, worked.letters))
 }
@@ -36,6 +55,8 @@ fn gives_away(hint: Hint, answer: [Char]) -> Bool {
 }
 
 fn all_hints(definitions: [Phrase], worked: Worked) -> List<Hint> {
+  claim every hint in result { is_about(hint, definitions, worked) }
+
   steps = worked.in_order()
   var found: List<Hint> = [:definition(definitions)]
 
@@ -46,12 +67,16 @@ fn all_hints(definitions: [Phrase], worked: Worked) -> List<Hint> {
   if not devices.is_empty() { found.push(:devices(devices)) }
 
   for step in reverse steps {
+    invariant every hint in found { is_about(hint, definitions, worked) }
+
     if not step.operation.is_source() and not step.quotes.is_empty() {
       found.push(:indicator(step.quotes, step.operation))
     }
   }
 
   for step in steps {
+    invariant every hint in found { is_about(hint, definitions, worked) }
+
     if step.operation.is_source() {
       found.push(:source(step.quotes, step.operation, step.letters.size))
     }
@@ -59,6 +84,8 @@ fn all_hints(definitions: [Phrase], worked: Worked) -> List<Hint> {
 
   found.push(pattern(worked.letters, at => at == 0))
   for step in steps {
+    invariant every hint in found { is_about(hint, definitions, worked) }
+
     if step.operation != :literal { found.push(:piece(step.quotes, step.letters)) }
   }
 
@@ -67,6 +94,8 @@ fn all_hints(definitions: [Phrase], worked: Worked) -> List<Hint> {
 }
 
 fn pattern(answer: [Char], is_shown: fn(Int) -> Bool) -> Hint {
+  claim result is :pattern(squares) and squares.size == answer.size
+
   :pattern(List.filled_by(answer.size, at => if is_shown(at) { some(answer[at]) } else { none }))
 }
 

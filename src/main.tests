@@ -82,6 +82,34 @@ test "--hints prints hints, and --up-to stops them early" with scenarios {
   })
 }
 
+test "a hint may quote clue words that contain the answer, and no others" with scenarios {
+  with_tool(() => {
+    input = """
+      clue: Endless start for celebrity (4)
+      answer: STAR
+      definition: "celebrity"
+      link: "for"
+      workings: [curtail "Endless" [literal "start"]]
+      """
+    expect run_command("--hints", input: input) == CommandResult {
+      stdout: """
+        Clue 1: Endless start for celebrity (4)
+          Hint 1 of 6: Look for the definition in "celebrity".
+          Hint 2 of 6: The wordplay has a curtailment.
+          Hint 3 of 6: There's a curtailment at "Endless".
+          Hint 4 of 6: Use the letters of "start".
+          Hint 5 of 6: The answer fits S _ _ _
+          Hint 6 of 6: The answer fits S _ A _
+          The answer follows from the clue.
+
+        """,
+    }
+
+    misquoted = run_command("--hints", input: input.replace("Endless start", "Endless opening"))
+    expect misquoted.exit_code == 1 and not misquoted.stdout.upper_ascii().contains("STAR")
+  })
+}
+
 test "faulty workings give no hints, and their words are still pointed out" with scenarios {
   with_tool(() => {
     input = rats.replace("rodents back", "rodents go back")

@@ -2,15 +2,28 @@
 import unicode
 import ./checker { Findings, Verdict }
 import ./explanation
-import ./hints
+import ./hints { Hint, keeps_back, quoted_by }
 import ./phrases { Phrase }
 import ./puzzle { Clue }
+import ./rules { is_in_clue, quotations }
+import ./solver { filling_in_adds_no_quote, has_quote }
 import ./wording { printable }
 
 pub type Style = explanation | hints(most: Int?)
 
+// A hint keeps the answer back, except that it may quote the clue's own words.
+pub spec fn may_be_shown(hint: Hint, clue: Clue) -> Bool {
+  keeps_back(hint, clue.answer) and every quote in quoted_by(hint) { is_in_clue(quote, clue) }
+}
+
 // Misused words are pointed out here, and not by each style, so that no style can leave them out.
 pub fn report(number: Int, clue: Clue, findings: Findings, style: Style) -> Text {
+  proved require findings.fit(clue)
+
+  // No other hint is put into words, and hints never come with the explanation.
+  claim before hints.describe(hint) { may_be_shown(hint, clue) }
+  claim if style is :hints(_) { explanation.explain never called }
+
   body = match style {
     :explanation => explanation.explain(clue, findings)
     :hints(most) => hint_lines(clue, findings, most)
@@ -33,10 +46,20 @@ pub fn report(number: Int, clue: Clue, findings: Findings, style: Style) -> Text
 
 // Hints from faulty workings would mislead, and describing the faults would give the answer away.
 fn hint_lines(clue: Clue, findings: Findings, most: Int?) -> List<Text> {
+  proved require findings.fit(clue)
+  claim before hints.describe(hint) { may_be_shown(hint, clue) }
+
   (some(worked), []) = (findings.worked, findings.faults)
     else return ["There are no hints for this clue. Leave out --hints to see what's wrong."]
 
   series = hints.hints(clue.definitions, worked)
+  prove every quote: Phrase {
+    if has_quote(worked, quote) { quotations(clue).has(quote) }
+  } by {
+    filling_in_adds_no_quote(worked, clue.workings, quote)
+  }
+
+  prove every hint in series { may_be_shown(hint, clue) }
   var lines = List<Text>()
   for at, hint in series.first_items(most else series.size) {
     lines.push("Hint {at + 1} of {series.size}: {hints.describe(hint)}")

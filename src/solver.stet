@@ -5,7 +5,7 @@ import ./effort { effort, letters_into, product, tries }
 import ./letters { Letters }
 import ./operations { Operation, adds_no_letters, follows, letter_count, most_results, results }
 import ./phrases { Phrase }
-import ./workings { Step }
+import ./workings { Step, steps_in }
 
 // A step, with the letters that it makes. Parts are shared between the ways that are being tried.
 pub type Worked {
@@ -40,8 +40,28 @@ pub spec fn states_enough(step: Step) -> Bool {
   }
 }
 
+pub spec fn has_quote(worked: Worked, quote: Phrase) -> Bool {
+  worked.quotes.has(quote) or any part in worked.parts { has_quote(part.value, quote) }
+}
+
+pub proof fn filling_in_adds_no_quote(worked: Worked, step: Step, quote: Phrase) {
+  require fills_in(worked, step), has_quote(worked, quote)
+  claim any inner in steps_in(step) { inner.quotes.has(quote) }
+
+  if worked.parts.find_where(part => has_quote(part.value, quote)) is some(at) {
+    filling_in_adds_no_quote(worked.parts[at].value, step.parts[at], quote)
+    prove every inner in steps_in(step.parts[at]) { steps_in(step).has(inner) }
+  } else {
+    prove steps_in(step).last() == step
+  }
+}
+
 // Returns the step and all those inside it, with each part before the step that uses it.
 pub fn Worked.in_order(self) -> List<read Worked> {
+  claim every step in result {
+    every quote in step.quotes { has_quote(self, quote) }
+  }
+
   var steps = @parts.flat_map(part => part.in_order())
   steps.push(self)
   steps
