@@ -53,6 +53,21 @@ test "one bad clue makes the exit code 1, and the others are still explained" wi
   })
 }
 
+test "any problem makes the exit code 1, wherever its clue is" with scenarios {
+  (old_text, new_text, conclusion) = each(
+    (`link: "'s"`, "", "The letters work, but"),
+    (`"animal" = CAT]`, `"animal"]`, "can't be checked until they say more"),
+    ("(6)", "(5)", "doesn't follow"),
+  )
+  with_tool(() => {
+    write_file("bad", carpet.replace(old_text, new_text))
+    for arguments in ["bad carpet", "carpet bad", "--hints carpet bad carpet"] {
+      result = run_command(arguments)
+      expect result.exit_code == 1 and result.stdout.count(conclusion) == 1
+    }
+  })
+}
+
 test "--clue picks one clue" with scenarios {
   with_tool(() => {
     result = run_command("--clue 2 rats carpet")

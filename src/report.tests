@@ -1,5 +1,6 @@
 import ./helpers { carpet, checked }
 import ./coverage
+import ./samples { Sample, sample_from }
 
 fn explained(text: Str) -> Text {
   (clue, findings) = checked(text)
@@ -87,4 +88,68 @@ test "an unfinished search for the clue's words is admitted" {
   }
 
   expect report(1, clue, unsure, :explanation).contains("repeats itself too much")
+}
+
+// Returns the lines of a report that come after the clue itself.
+fn printed(text: Str, style: Style) -> List<Text> {
+  (clue, findings) = checked(text)
+  report(1, clue, findings, style).lines()[1..].map(line => "{line.trim()}")
+}
+
+test "printed hints hold the answer only where they quote the clue" (seed: u32) {
+  sample = sample_from(seed)
+  lines = printed(sample.file(), :hints(none))
+  expect lines[0].starts_with("Hint 1 of ") and lines.last() == "The answer follows from the clue."
+  for line in lines {
+    var unquoted = ""
+    for at, piece in line.split('"').list() {
+      if at % 2 == 0 { unquoted.add(piece) } else { expect sample.quotes.has(piece) }
+    }
+
+    given = unquoted.upper_ascii().bytes.filter(byte => byte is 'Q' | 'Z')
+    expect not given.contains(sample.answer)
+  }
+}
+
+test "an explanation of sound workings ends with their answer" (seed: u32) {
+  sample = sample_from(seed)
+  lines = printed(sample.file(), :explanation)
+  expect lines[lines.size - 2].ends_with("= {sample.answer}")
+  expect lines.last() == "The answer follows from the clue."
+}
+
+type Damage = too_short | too_long | other_answer | misquoted
+
+fn damaged(sample: Sample, damage: Damage) -> Text {
+  size = sample.answer.size
+  match damage {
+    :too_short => sample.file().replace("({size})", "({size - 1})")
+    :too_long => sample.file().replace("({size})", "({size},1)")
+    :other_answer => Sample { ..sample, answer: "X" + sample.answer[1..] }.file()
+    :misquoted => sample.file() + `link: "absent"`
+  }
+}
+
+test "just the misused words are printed, in any style, beside any fault" (
+  seed: u32,
+  damage: Damage?,
+) {
+  var sample = sample_from(seed)
+  sample.quotes.insert(Int(seed) % (sample.quotes.size + 1), "spare")
+  text = damage.map(kind => damaged(sample, kind)) else sample.file()
+  verdict = if damage is none { "The letters work, but" } else { "The answer doesn't follow" }
+  for style in [Style.explanation, :hints(none), :hints(1)] {
+    lines = printed(text + "\nlink: \"meaning\"", style)
+    expect lines.has(`Unused: "spare"`) and lines.has(`Used more than once: "meaning"`)
+    expect lines[lines.size - 1].starts_with(verdict)
+  }
+}
+
+test "every entry that the workings use has to be on the list" (seed: u32) {
+  sample = sample_from(seed)
+  for entry in sample.entries {
+    lines = printed(sample.file().replace(entry, ""), :explanation)
+    expect lines.count(line => line.contains("list doesn't give")) == 1
+    expect lines.last() == "The answer doesn't follow from these workings."
+  }
 }
