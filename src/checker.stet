@@ -144,7 +144,6 @@ fn unsupported_sources(clue: Clue, word_list: WordList) -> List<Unsupported> {
 
   outermost = Step { ..clue.workings, stated: clue.workings.stated else clue.answer }
   found = outermost.in_order().filter_map(step => unsupported(step, word_list))
-  prove found.is_empty() == are_supported(outermost, word_list)
   prove every way: Worked {
     if makes_answer(way, clue) and states_enough(clue.workings) and found.is_empty() {
       is_sourced(way, word_list)

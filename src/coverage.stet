@@ -182,11 +182,12 @@ fn place(clue: [Text], quotes: [List<Text>]) -> (List<Span>, Bool) {
       key.0 <= depth or not is_on_course(key.0, key.1, clue, quotes)
     }
 
-    invariant is_best or most_layouts * clue.size > word_budget
     invariant seen.size + layouts_to_come(layouts.items(), clue, quotes) <= most_layouts
 
     layout = layouts.pop(is_more_promising) else panic("every quotation appears in the clue")
     placed = layout.spans.size
+
+    // This came out no later than the layout that's on course, whose estimate isn't too high.
     prove if is_best { layout.least_unused <= fewest_after([], clue, quotes) }
     if placed == quotes.size {
       proof no_placing_beats_fewest(layout.spans, clue, quotes)
@@ -201,8 +202,6 @@ fn place(clue: [Text], quotes: [List<Text>]) -> (List<Span>, Bool) {
 
     successors = layout.successors(clue, quotes)
     for at, next in successors {
-      invariant every other in layouts.items() { is_layout(other, clue, quotes) }
-      invariant is_heap(layouts.items(), is_more_promising)
       invariant if is_best {
         has_lead(layouts.items(), depth, clue, quotes)
           or has_lead(successors[at..], depth + 1, clue, quotes)
@@ -236,7 +235,6 @@ fn Layout.empty(clue: [Text], quotes: [List<Text>]) -> Layout {
   claim is_on_course(0, result.times_used, clue, quotes)
 
   times_used = List.filled(clue.size, 0)
-  prove times_used == uses_of_each(clue.size, [])
   Layout {
     spans: [],
     times_used,
@@ -277,14 +275,6 @@ fn Layout.places_to_try(self, clue: [Text], remaining: [List<Text>]) -> List<Spa
   quote = remaining[0]
   spans = occurrences(clue, quote)
   if quote.size == 1 and spans.min_by(span => @times_used[span.start]) is some(freest) {
-    prove every at, word in clue {
-      if word == clue[freest.start] { @times_used[freest.start] <= @times_used[at] }
-    } by {
-      prove clue[at..at + 1] == quote
-      prove starts_of(clue, quote).has(at)
-      prove any span in spans { span.start == at }
-    }
-
     proof freest_place_loses_nothing(freest, clue, @times_used, remaining)
     [freest]
   } else {
@@ -312,8 +302,6 @@ fn Layout.extended(self, span: Span, clue: [Text], quotes: [List<Text>]) -> Layo
     times_used[at] += 1
   }
 
-  prove times_used == with_span(@times_used, span)
-  proof one_more_span(clue.size, @spans, span)
   least_unused = unused_at_best(clue, times_used, quotes[@spans.size + 1..])
   Layout { spans: @spans + [span], times_used, least_unused, crowding }
 }

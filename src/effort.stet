@@ -62,7 +62,6 @@ proof fn effort_per_step(step: Step) {
   claim tries(step) <= positions_in(choice_count(step))
   claim effort(step) <= 25 * positions_in(3) * step_count(step)
 
-  prove every part in step.parts { choice_count(part) <= 3 }
   prove every part in step.parts {
     tries(part) <= positions_in(choice_count(part)) and effort(part) <= 390_625 * step_count(part)
   } by {
@@ -71,10 +70,7 @@ proof fn effort_per_step(step: Step) {
 
   ways = step.parts.map(part => if part.stated is none { tries(part) } else { 1 })
   counts = step.parts.map(part => choice_count(part))
-  prove counts.sum() == step.parts.sum(part => choice_count(part))
   positions_multiply(ways, counts)
-  prove tries(step) <= positions_in(choice_count(step))
-  prove letters_into(step) * tries(step) <= 390_625
   prove step.parts.sum(part => effort(part)) <= 390_625 * step.parts.sum(part => step_count(part))
 }
 
@@ -95,8 +91,5 @@ proof fn positions_multiply(ways: [Int], counts: [Int]) {
 
   if counts.last() is some(last) {
     positions_multiply(ways[..ways.size - 1], counts[..counts.size - 1])
-    earlier = counts[..counts.size - 1].sum()
-    prove earlier >= 0 and earlier + last == counts.sum()
-    prove product(ways) <= positions_in(earlier) * positions_in(last)
   }
 }

@@ -67,8 +67,6 @@ fn all_hints(definitions: [Phrase], worked: Worked) -> List<Hint> {
   if not devices.is_empty() { found.push(:devices(devices)) }
 
   for step in reverse steps {
-    invariant every hint in found { is_about(hint, definitions, worked) }
-
     if not step.operation.is_source() and not step.quotes.is_empty() {
       found.push(:indicator(step.quotes, step.operation))
     }
@@ -84,8 +82,6 @@ fn all_hints(definitions: [Phrase], worked: Worked) -> List<Hint> {
 
   found.push(pattern(worked.letters, at => at == 0))
   for step in steps {
-    invariant every hint in found { is_about(hint, definitions, worked) }
-
     if step.operation != :literal { found.push(:piece(step.quotes, step.letters)) }
   }
 

@@ -59,7 +59,6 @@ fn hint_lines(clue: Clue, findings: Findings, most: Int?) -> List<Text> {
     filling_in_adds_no_quote(worked, clue.workings, quote)
   }
 
-  prove every hint in series { may_be_shown(hint, clue) }
   var lines = List<Text>()
   for at, hint in series.first_items(most else series.size) {
     lines.push("Hint {at + 1} of {series.size}: {hints.describe(hint)}")

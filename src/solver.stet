@@ -50,9 +50,6 @@ pub proof fn filling_in_adds_no_quote(worked: Worked, step: Step, quote: Phrase)
 
   if worked.parts.find_where(part => has_quote(part.value, quote)) is some(at) {
     filling_in_adds_no_quote(worked.parts[at].value, step.parts[at], quote)
-    prove every inner in steps_in(step.parts[at]) { steps_in(step).has(inner) }
-  } else {
-    prove steps_in(step).last() == step
   }
 }
 

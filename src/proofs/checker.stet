@@ -14,25 +14,11 @@ spec fn are_supported(outermost: Step, word_list: WordList) -> Bool {
   steps_in(outermost).all(step => is_supported(step, word_list))
 }
 
-proof fn support_goes_by_parts(step: Step, word_list: WordList) {
-  spec parts_are_supported = every part in step.parts { are_supported(part, word_list) }
-  claim are_supported(step, word_list) == (is_supported(step, word_list) and parts_are_supported)
-
-  all_of_pieces(step.parts, part => steps_in(part), inner => is_supported(inner, word_list))
-}
-
-proof fn all_of_pieces<T: Exact, U: Exact>(items: [T], piece: fn(T) -> [U], holds: fn(U) -> Bool) {
-  claim items.flat_map(item => piece(item)).all(holds) == items.all(item => piece(item).all(holds))
-
-  if items.size > 0 { all_of_pieces(items[..items.size - 1], piece, holds) }
-}
-
 proof fn supported_steps_are_sourced(way: Worked, step: Step, word_list: WordList) {
   require fills_in(way, step), are_supported(step, word_list), states_enough(step)
   require step.stated is not none or not step.operation.is_source()
   claim is_sourced(way, word_list)
 
-  support_goes_by_parts(step, word_list)
   prove every at in 0..step.parts.size { is_sourced(way.parts[at].value, word_list) } by {
     supported_steps_are_sourced(way.parts[at].value, step.parts[at], word_list)
   }
@@ -42,7 +28,6 @@ proof fn sourced_steps_are_supported(way: Worked, step: Step, word_list: WordLis
   require fills_in(way, step), is_sourced(way, word_list)
   claim are_supported(step, word_list)
 
-  support_goes_by_parts(step, word_list)
   prove every at in 0..step.parts.size { are_supported(step.parts[at], word_list) } by {
     sourced_steps_are_supported(way.parts[at].value, step.parts[at], word_list)
   }

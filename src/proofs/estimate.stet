@@ -87,12 +87,7 @@ proof fn free_counts_add_up(words: [Text], clue: [Text], times_used: [Int]) {
     earlier = clue[..clue.size - 1]
     free_counts_add_up(words, earlier, times_used)
     is_free = times_used.get(clue.size - 1) == 0
-    prove every word in words {
-      free_count(word, clue, times_used)
-        == free_count(word, earlier, times_used) + Int(is_free and word == last)
-    }
 
-    prove words.sum(word => Int(is_free and word == last)) == Int(is_free)
     prove words.sum(word => free_count(word, clue, times_used))
       == words.sum(word => free_count(word, earlier, times_used))
         + words.sum(word => Int(is_free and word == last))

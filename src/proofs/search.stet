@@ -54,8 +54,6 @@ proof fn no_start_beats_fewest(spans: [Span], clue: [Text], quotes: [List<Text>]
   if done > 0 {
     earlier = spans[..done - 1]
     no_start_beats_fewest(spans, clue, quotes, done - 1)
-    one_more_span(clue.size, earlier, spans[done - 1])
-    prove spans[..done] == earlier + [spans[done - 1]] and quotes[done - 1..][1..] == quotes[done..]
     fewest_never_falls(clue, uses_of_each(clue.size, earlier), quotes[done - 1..], spans[done - 1])
   }
 }
@@ -67,7 +65,6 @@ proof fn no_placing_beats_fewest(spans: [Span], clue: [Text], quotes: [List<Text
 
   no_start_beats_fewest(spans, clue, quotes, spans.size)
   estimate_is_exact(clue, uses_of_each(clue.size, spans))
-  prove estimate(clue, uses_of_each(clue.size, spans), []) == unused_count(clue.size, spans)
 }
 
 // Whether a place for the next quotation keeps the best outcome within reach.
@@ -94,17 +91,12 @@ proof fn some_place_loses_nothing(
 
   if remaining[0].size == 0 {
     prove with_span(times_used, spans[0]) == times_used
-    prove every word: Text {
-      quoted_count(word, remaining) == quoted_count(word, remaining[1..])
-    }
 
     prove estimate(clue, times_used, remaining) == estimate(clue, times_used, remaining[1..])
-    prove loses_nothing(spans[0], clue, times_used, remaining)
   } else {
     outcomes = starts_of(clue, remaining[0]).map(
       start => fewest(clue, with_run(times_used, start, start + remaining[0].size), remaining[1..])
     )
-    prove fewest(clue, times_used, remaining) >= least(outcomes)
     if outcomes.find(least(outcomes)) is some(at) {
       prove loses_nothing(spans[at], clue, times_used, remaining)
     }
@@ -129,27 +121,6 @@ proof fn freest_place_loses_nothing(
   prove every word in distinct(clue) {
     max(free_count(word, clue, after) - quoted_count(word, remaining[1..]), 0)
       <= max(free_count(word, clue, times_used) - quoted_count(word, remaining), 0)
-  } by {
-    prove quoted_count(word, remaining)
-      == quoted_count(word, remaining[1..]) + Int(word == clue[span.start])
-    using_one_word(word, clue, times_used, span)
-    prove if word == clue[span.start] and times_used[span.start] > 0 {
-      free_count(word, clue, times_used) == 0
-    }
-  }
-
-  prove estimate(clue, after, remaining[1..]) <= estimate(clue, times_used, remaining)
-  prove remaining[1..].all(quote => quote.size <= 1)
-}
-
-proof fn using_one_word(word: Text, clue: [Text], times_used: [Int], span: Span) {
-  require span.start + 1 == span.end, span.end <= times_used.size, times_used[span.start] >= 0
-  claim free_count(word, clue, with_span(times_used, span))
-    == free_count(word, clue, times_used)
-      - Int(clue.get(span.start) == word and times_used[span.start] == 0)
-
-  if clue.size > 0 {
-    using_one_word(word, clue[..clue.size - 1], times_used, span)
   }
 }
 
@@ -220,7 +191,6 @@ proof fn uses_add_up(spans: [Span], clue: [Text], quotes: [List<Text>]) {
     earlier = spans[..spans.size - 1]
     uses_add_up(earlier, clue, quotes[..quotes.size - 1])
     one_more_span(clue.size, earlier, last)
-    prove spans == earlier + [last]
     span_adds_its_size(uses_of_each(clue.size, earlier), last)
   }
 }
@@ -232,7 +202,6 @@ proof fn span_adds_its_size(times_used: [Int], span: Span) {
   if times_used.size > 0 {
     earlier = times_used[..times_used.size - 1]
     span_adds_its_size(earlier, span)
-    prove with_span(times_used, span)[..earlier.size] == with_span(earlier, span)
   }
 }
 
@@ -266,13 +235,6 @@ proof fn fewest_is_fair(
   } by {
     rival = reordered(other, clue, quotes, sorted)
     no_placing_beats_fewest(rival, clue, sorted)
-    same_uses(clue.size, rival, other)
     best_is_exact_if_any_is(found, spans, rival, clue, sorted)
   }
-}
-
-proof fn same_uses(word_count: Int, spans: [Span], other: [Span]) {
-  require every at in 0..word_count { uses_of(at, spans) == uses_of(at, other) }
-  claim unused_count(word_count, spans) == unused_count(word_count, other)
-  claim uses_each_once(word_count, spans) == uses_each_once(word_count, other)
 }

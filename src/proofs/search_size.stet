@@ -29,8 +29,6 @@ proof fn layouts_are_bounded(placed: Int, clue: [Text], quotes: [List<Text>]) {
     layouts_are_bounded(placed + 1, clue, quotes)
     product_without(choices, 0)
     prove choices.without(0) == quotes[placed + 1..].map(quote => choices_for(clue, quote))
-    prove 1 + layouts_after(placed + 1, clue, quotes)
-      <= (quotes.size - placed) * product(choices.without(0))
   }
 }
 
@@ -39,13 +37,10 @@ proof fn search_size_is_enough(clue: [Text], sorted: [List<Text>], quotes: [List
   claim layouts_after(0, clue, sorted) * clue.size <= search_size(clue, quotes)
 
   layouts_are_bounded(0, clue, sorted)
-  permutation_map(sorted, quotes, quote => choices_for(clue, quote))
   product_in_any_order(
     sorted.map(quote => choices_for(clue, quote)),
     quotes.map(quote => choices_for(clue, quote)),
   )
-  prove layouts_after(0, clue, sorted)
-    <= quotes.size * product(quotes.map(quote => choices_for(clue, quote)))
 }
 
 proof fn product_without(numbers: [Int], at: Int) {
@@ -53,12 +48,7 @@ proof fn product_without(numbers: [Int], at: Int) {
   claim product(numbers) == numbers[at] * product(numbers.without(at))
 
   earlier = numbers[..numbers.size - 1]
-  if at < earlier.size {
-    product_without(earlier, at)
-    prove numbers.without(at)[..earlier.size - 1] == earlier.without(at)
-  } else {
-    prove numbers.without(at) == earlier
-  }
+  if at < earlier.size { product_without(earlier, at) }
 }
 
 proof fn product_in_any_order(numbers: [Int], others: [Int]) {
