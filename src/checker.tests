@@ -91,6 +91,12 @@ test "a step that doesn't say what it makes leaves the clue undecided" {
   expect findings_with(`"animal" = CAT]`, `"animal"]`).verdict() == :undecided
 }
 
+test "a clue with another fault is wrong, even if its letters are undecided" {
+  open = carpet.replace(`"animal" = CAT]`, `"animal"]`)
+  (old_text, new_text) = each(("(6)", "(5)"), (`"rug"`, `"mat"`), ("PE, PT", "PT"))
+  expect checked(open.replace(old_text, new_text)).1.verdict() == :wrong
+}
+
 test "unused and reused words are found, whatever else is wrong" {
   misused = carpet.replace(`link: "'s"`, `link: "in"`)
   expect checked(misused).1.verdict() == :words_misused

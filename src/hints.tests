@@ -27,6 +27,11 @@ test "hints get gradually stronger" {
     """
 }
 
+test "indicators are given from the outermost step inward" {
+  lines = hints_of(`[reverse "up" [behead "topless" [literal "spot"]]]`, "TOP")
+  expect lines.contains("There's a reversal at \"up\".\nThere's a beheading at \"topless\".")
+}
+
 test "a piece that holds the answer is kept back" {
   expect hints_of(`[behead "topless" [synonym "idol" = STAR]]`, "TAR") == """
     Look for the definition in "word".

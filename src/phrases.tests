@@ -12,6 +12,11 @@ test "hyphens and apostrophes end a word" {
 
 test "numbers and symbols are words" { expect keys_of("£10 for R&B") == "£ 10 FOR R & B" }
 
+test "each kind of symbol is a word, so it can't go unused unnoticed" {
+  symbol = each("&", "@", "%", "#", "$", "€", "+", "×", "°", "©")
+  expect keys_of("a{symbol}b") == "A {symbol} B"
+}
+
 test "each word's place in the text holds just that word" (text: Text) {
   for word in Phrase(text).words {
     expect Phrase(text[word.start..word.end]).keys() == [word.key]

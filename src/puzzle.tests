@@ -45,6 +45,8 @@ test "entries add up, and each kind has its own list" {
 
 test "a length is taken off the end of a clue" {
   expect split_length(each("Pudding (8)", "Pudding (3, 5)", "Pudding (3-5)")) == ("Pudding ", 8)
+  expect split_length("Pudding (cold) (3–2,3)") == ("Pudding (cold) ", 8)
+  expect split_length("A (9223372036854775807,1)").1 is none
   line = each("Pudding", "Pudding (cold)", "Pudding ()", "(8) Pudding", "A (99999999999999999999)")
   expect split_length(line) == (line, none)
 }

@@ -80,6 +80,35 @@ test "words are pointed out beside other faults" {
     """
 }
 
+test "every fault, quotation and misused word is printed, however many there are" {
+  text = """
+    clue: a b c d e f g h (2)
+    answer: CAT
+    definition: "a b" "c" "d"
+    link: "a b c d" "x"
+    workings: [synonym "y"]
+    """
+  expect explained(text) == """
+    Clue 1: a b c d e f g h (2)
+      Answer: CAT
+      Definition: "a b", "c" and "d"
+      Link words: "a b c d" and "x"
+      Wordplay:
+        "y"  synonym  = CAT
+      The clue asks for 2 letters, but CAT has 3.
+      The clue doesn't say "x".
+      The clue doesn't say "y".
+      The synonym list doesn't give CAT for "y".
+      Unused: "e", "f", "g", "h"
+        a b c d e f g h
+                ^ ^ ^ ^
+      Used more than once: "a", "b", "c", "d"
+        a b c d e f g h
+        ^ ^ ^ ^
+      The answer doesn't follow from these workings.
+    """
+}
+
 test "an unfinished search for the clue's words is admitted" {
   (clue, findings) = checked(carpet)
   unsure = Findings {
