@@ -20,7 +20,7 @@
 ## Other rules
 - Case, accents, spaces and punctuation don't count as letters. Digits do.
 - A hyphen or an apostrophe ends a word, so the "s" of "animal's" has to be quoted too. A symbol
-  such as £ or & is a word.
+  such as £, & or ½ is a word.
 - A quotation has to be consecutive words of the clue. If it isn't, that's a fault, and it uses
   none of them.
 - If a clue repeats a word, quotations are placed so as to leave the fewest words unused. If it

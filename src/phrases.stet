@@ -44,8 +44,10 @@ fn continues_word(character: Char) -> Bool {
     or unicode.category(character) is :nonspacing_mark | :spacing_mark
 }
 
-// A symbol is a word of its own, because it can stand for letters, as "£" does for L.
+// A symbol is a word of its own, because it can stand for letters, as "£" does for L. Numerals
+// such as "½" and "Ⅳ" count too, since they're neither letters nor digits.
 fn is_symbol(character: Char) -> Bool {
   character is '&' | '@' | '%' | '#'
     or unicode.category(character) is :currency_symbol | :math_symbol | :other_symbol
+    or unicode.category(character) is :letter_number | :other_number
 }

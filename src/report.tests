@@ -109,6 +109,13 @@ test "every fault, quotation and misused word is printed, however many there are
     """
 }
 
+test "a fraction or a Roman numeral is a word, which has to be quoted" {
+  numeral = each("½", "Ⅳ", "²")
+  text = carpet.replace("rug (6)", "rug {numeral} (6)")
+  expect explained(text).contains("Unused: \"{numeral}\"\n")
+  expect explained("{text}\nlink: \"{numeral}\"").ends_with("The answer follows from the clue.")
+}
+
 test "an unfinished search for the clue's words is admitted" {
   (clue, findings) = checked(carpet)
   unsure = Findings {
