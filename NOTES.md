@@ -6,6 +6,9 @@
   an all-in-one clue, whose definition is also its wordplay, always has its words pointed out.
 - May a deletion take letters that aren't next to each other? For now it takes one unbroken run.
 - Is it an anagram if no letter moves? For now it is, and the explanation says that none moved.
+- Should a clue be left undecided if it repeats itself too much for its words to be matched? For now
+  the words of the best placing that was found are pointed out, with a warning. That's the one case
+  in which rule 5 may not hold.
 
 ## Rules that must always hold
 1. An answer is only accepted if every step really makes its letters, and the last makes the answer.
@@ -25,15 +28,15 @@
   none of them.
 - If a clue repeats a word, quotations are placed so as to leave the fewest words unused. If it
   repeats itself too much to try every way, which takes dozens of words, the report says so, and
-  may then point out words that a better choice would have used. That can't happen unless its words,
-  times its quotations, times the ways to place those of several words, come to over two million.
+  may then point out words that a better choice would have used. README.md gives the limit.
 - An entry in the word list only works in the direction written, and only as its own kind.
 - A length such as (4,3) is checked by its total.
 - Every step has to make at least one letter.
 - Only the first step whose letters go wrong is reported. All other faults are reported together.
 - If trying every position would mean writing more than about ten million letters, the clue is left
   undecided, with a request for `= LETTERS` on its inner steps. So is a clue with an inner synonym,
-  abbreviation, anagram or hidden word that doesn't give its letters. Both exit with 1.
+  abbreviation, anagram or hidden word that doesn't give its letters. Both exit with 1. If such a
+  clue has any other fault, it's called wrong.
 - The fixed wording of a hint is the same whatever the answer, even if that's LETTERS or ANAGRAM.
 - Workings with a fault get no hints. Workings that only misuse words still get them.
 - A mistake in a file's syntax stops the run before any clue is checked, and so do input with no

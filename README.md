@@ -68,22 +68,50 @@ and an indicator may be in pieces, as in `[insert "put" "in" A into B]`.
 Whether a definition or an indicator is fair is still for the group to argue about.
 
 ## What's proved
-These hold for the steps and words as they were read from the file.
-- If the verdict says that the answer follows, or that the letters work, then every step obeys its
-  rule and the outermost makes the answer. An anagram uses exactly the same letters, counting
-  repeats, and an insertion has some of its container on each side.
-- The letters are only rejected if no choice of positions, in any of the steps, makes the answer.
-- Each quotation that's in the clue is given one place there. The words found to be unused or used
-  twice are exactly those that no place covers, or that several do. If there are any, the verdict
-  isn't that the answer follows.
-- No hint about a step gives letters that contain the answer, and no pattern fills every square.
+These hold for the steps, words and entries as they were read from the files. Workings are *sound*
+(src/rules.stet) if any length that's given is the answer's, every quotation is in the clue, and
+some choice of positions makes the answer, with each step obeying its rule, each literal having its
+own letters, and each synonym or abbreviation on the list of its kind. An anagram uses exactly the
+same letters, counting repeats, and an insertion has some of its container on each side.
+
+**The verdict**
+- It only says that the answer follows, or that the letters work, if the workings are sound.
+- Sound workings are never called wrong, by a fault of any kind.
+- A clue is only left undecided if an inner synonym, abbreviation, anagram or hidden word doesn't
+  state its letters, or if an upper estimate of the letters to try (src/effort.stet) is over ten
+  million. It isn't for up to 25 steps with up to three insertions or deletions, if at most 25
+  letters go into any step. A part that doesn't state its letters counts as all that go into it.
+- Adding an entry to the word list adds just that entry, for its own kind and direction.
+
+**The clue's words**
+- Every quotation that's in the clue, from a definition, a link or a step, is given one place there.
+  The words found to be unused or used twice are exactly those that no place covers, or that several
+  do. If there are any, the verdict isn't that the answer follows. Any other quotation is a fault.
+- If the search for places is finished, no other placing leaves fewer words unused, and no word is
+  blamed if some placing uses each one once.
+- That search is finished if the clue's words, times its quotations, times the ways to place the
+  quotations of several words, come to two million or less. Past that, words may be blamed unfairly.
+
+**Hints**
+- The letters that a hint gives, as in `You get CAT`, never contain the answer, and a pattern always
+  leaves a square blank.
+- A hint may quote the clue's own words, even if they contain the answer: for STAR, it may say
+  `Use the letters of "start".` It quotes nothing else.
+- Both hold for every hint that a report puts into words, and a report of hints never includes the
+  explanation. The wording itself is only tested.
+
+The proofs are about calls that return, so they don't rule out a crash. They take it as given that
+turning a literal's text into letters returns, and use the program's own code for that.
 
 ## What's only tested
-- Reading the files, turning text into letters and words, and gathering a clue's quotations.
-- The checks of synonyms, abbreviations and literals against the list and the clue, of the length,
-  and that each quotation is in the clue.
-- That the best places are chosen when a clue repeats a word, so that no word is blamed unfairly.
-  This is compared with trying every choice.
-- That workings of an ordinary size get a decision, and aren't asked to say more.
-- All that's printed, including that misused words are shown in both styles beside any other
-  fault, and the order of the hints.
+- Reading the files, including lengths and the list's entries, and turning text into letters and
+  words.
+- That a clue with another fault is called wrong even if its letters are undecided, and which step
+  or entry a fault names.
+- All that's printed, the order of the hints, and the exit codes. Generated clues with every kind of
+  step check that printed hints hold the answer only inside quotations from the clue, and that
+  misused words are shown in both styles, beside other faults.
+- That a search for places that wasn't finished says so, and that very large inputs get a report.
+
+## What's checked at run time
+The limit of 1,000 on nesting, and the two limits on searching.
