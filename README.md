@@ -86,7 +86,8 @@ same letters, counting repeats, and an insertion has some of its container on ea
 **The clue's words**
 - Every quotation that's in the clue, from a definition, a link or a step, is given one place there.
   The words found to be unused or used twice are exactly those that no place covers, or that several
-  do. If there are any, the verdict isn't that the answer follows. Any other quotation is a fault.
+  do. If there are any, the verdict isn't that the answer follows. A quotation that isn't in the
+  clue is always a fault.
 - If the search for places is finished, no other placing leaves fewer words unused, and no word is
   blamed if some placing uses each one once.
 - That search is finished if the clue's words, times its quotations, times the ways to place the
@@ -98,7 +99,7 @@ same letters, counting repeats, and an insertion has some of its container on ea
 - A hint may quote the clue's own words, even if they contain the answer: for STAR, it may say
   `Use the letters of "start".` It quotes nothing else.
 - Both hold for every hint that a report puts into words, and a report of hints never includes the
-  explanation. The wording itself is only tested.
+  explanation. Which hints are given, and their wording, are only tested.
 
 The proofs are about calls that return, so they don't rule out a crash. They take it as given that
 turning a literal's text into letters returns, and use the program's own code for that.
