@@ -111,3 +111,14 @@ test "unused and reused words are found, whatever else is wrong" {
   expect checked(misused.replace(old_text, new_text)).1.coverage
     == Coverage { unused: [4], reused: [2] }
 }
+
+test "an anagram holds however its words are accented" {
+  (word, answer) = each(("Søren", "SNORE"), ("Łódź", "ZOLD"), ("œil", "LEOI"), ("itʼs", "SIT"))
+  text = """
+    clue: {word} upset thing
+    answer: {answer}
+    definition: "thing"
+    workings: [anagram "upset" [literal "{word}"]]
+    """
+  expect checked(text).1.verdict() == :follows
+}
