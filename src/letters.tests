@@ -23,3 +23,15 @@ test "anagrams are the same once they're sorted" (fodder: FewLetters, made: FewL
   expect is_anagram(fodder, made) == (fodder.sorted() == made.sorted())
   expect is_anagram(fodder, fodder.sorted())
 }
+
+// These are the letters of Europe's Latin alphabets. Thorn is the only one with no plain form.
+test "every accented Latin letter is written with A to Z, whatever its case" {
+  for code in 0xc0..0x180 {
+    character = Char.of(u32(code)) else panic("these are all characters")
+    if character is '×' | '÷' | 'Þ' | 'þ' { continue }
+
+    letters = letters_of("{character}")
+    expect not letters.is_empty() and letters.all(letter => letter is 'A'..='Z')
+    expect letters == letters_of(unicode.lower("{character}"))
+  }
+}

@@ -22,3 +22,9 @@ test "each word's place in the text holds just that word" (text: Text) {
     expect Phrase(text[word.start..word.end]).keys() == [word.key]
   }
 }
+
+test "every kind of apostrophe ends a word, and isn't a letter" {
+  apostrophe = each("'", "’", "‘", "`", "´", "′", "ʹ", "ʻ", "ʼ", "ʽ", "ʾ", "ʿ", "ˈ", "ˊ")
+  expect keys_of("it{apostrophe}s") == "IT S"
+  expect spell(letters_of("it{apostrophe}s")) == "ITS"
+}
