@@ -21,7 +21,8 @@
    A hint may quote the clue's own words, even if they contain the answer, and quotes nothing else.
 
 ## Other rules
-- Case, accents, spaces and punctuation don't count as letters. Digits do.
+- Case, accents, spaces and punctuation don't count as letters. Digits do. Ø and Ł are O and L,
+  and Æ, Œ and ß are two letters each.
 - A hyphen or an apostrophe ends a word, so the "s" of "animal's" has to be quoted too. A symbol
   such as £, & or ½ is a word.
 - A quotation has to be consecutive words of the clue. If it isn't, that's a fault, and it uses

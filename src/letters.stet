@@ -1,17 +1,22 @@
 // The letters that wordplay works on, as they'd be written in a grid.
+import text_search
 import unicode
 
 pub type Letters = List<Char>
 
 // Returns the letters and digits of a text, in capitals and without accents. Digits are kept so
-// that an anagram of "R2D2" can't quietly lose them.
+// that an anagram of "R2D2" can't quietly lose them. `fold` knows letters such as ø and œ, which
+// Unicode doesn't split, and `nfd` splits off the accents that `fold` leaves.
 pub fn letters_of(text: Str) -> Letters {
-  unicode.nfd(unicode.upper(text)).char_list().filter(is_letter_or_digit)
+  unicode.nfd(unicode.upper(text_search.fold(text))).char_list().filter(is_letter_or_digit)
 }
 
 pub fn is_letter_or_digit(character: Char) -> Bool {
-  unicode.is_letter(character) or unicode.is_digit(character)
+  unicode.is_letter(character) and not is_loose_mark(character) or unicode.is_digit(character)
 }
+
+// Unicode counts these apostrophes and accents as letters, such as the one in "Hawaiʻi".
+fn is_loose_mark(character: Char) -> Bool { character is '\u{2b9}'..='\u{2d1}' }
 
 pub fn spell(letters: [Char]) -> Text {
   var text = ""
