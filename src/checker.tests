@@ -122,3 +122,9 @@ test "an anagram holds however its words are accented" {
     """
   expect checked(text).1.verdict() == :follows
 }
+
+test "a pasted length isn't blamed as unused words, and is still checked" {
+  separator = each(",\u{a0}", "\u{2011}")
+  expect findings_with("(6)", "(3{separator}3)").verdict() == :follows
+  expect findings_with("(6)", "(3{separator}4)").faults == [:wrong_length(7)]
+}
