@@ -51,6 +51,26 @@ test "a length is taken off the end of a clue" {
   expect split_length(line) == (line, none)
 }
 
+fn characters_in(category: unicode.Category) -> List<Char> {
+  List
+    .filled_by(0x10000, code => Char.of(u32(code)))
+    .filter_map(character => character)
+    .filter(character => unicode.category(character) == category)
+}
+
+test "a length may have any kind of dash" {
+  for dash in characters_in(:dash_punctuation) {
+    expect split_length("Pudding (3{dash}5)") == ("Pudding ", 8)
+  }
+}
+
+test "any kind of space does for a plain one, anywhere in a file" {
+  text = sample.replace("(3)", "( 1, 2 )")
+  for space in characters_in(:space_separator) {
+    expect read(text.replace(" ", "{space}")) == read(text)
+  }
+}
+
 test "a mistake is reported where it is" {
   expect mistake("\nsolution: TAR").starts_with("2:1 expected clue:, answer:, ")
   expect mistake("answer: TAR") == "1:1 this has to follow a clue: line"
