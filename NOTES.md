@@ -31,7 +31,8 @@
   repeats itself too much to try every way, which takes dozens of words, the report says so, and
   may then point out words that a better choice would have used. README.md gives the limit.
 - An entry in the word list only works in the direction written, and only as its own kind.
-- A length such as (4,3) is checked by its total.
+- A length such as (4,3) or (4-3), with any kind of dash, is checked by its total.
+- Any kind of space, such as a no-break one, is read as a plain space.
 - Every step has to make at least one letter.
 - Only the first step whose letters go wrong is reported. All other faults are reported together.
 - If trying every position would mean writing more than about ten million letters, the clue is left

@@ -25,7 +25,8 @@ type Detail = answer | definition | link | workings
 
 // Adds a file's clues and entries to those that were read before.
 pub fn Puzzle.read(edit self, text: Str) {
-  var input = scan.new(text.trim_prefix("\u{feff}"), scan.Comments { line: "#" })
+  plain = with_plain_spaces(text.trim_prefix("\u{feff}"))
+  var input = scan.new(plain, scan.Comments { line: "#" })
   var draft: Draft? = none
   while input.skip_to_token() is not none {
     start = input.offset()
@@ -43,6 +44,11 @@ pub fn Puzzle.read(edit self, text: Str) {
   }
 
   if draft is some(last) { @clues.push(last.finish(input)) }
+}
+
+// Text that's pasted in may have no-break spaces, which look like any other.
+fn with_plain_spaces(text: Str) -> Text {
+  unicode.split_where(text, character => unicode.category(character) == :space_separator).join(" ")
 }
 
 fn read_label(edit input: Scanner) -> Label {
@@ -117,10 +123,14 @@ fn split_length(line: Str) -> (Str, Int?) {
   (text, some(bracketed)) = line.cut_last('(') else return (line, none)
   numbers = bracketed.strip_suffix(")") else return (line, none)
   var total = 0
-  for number in unicode.split_where(numbers, character => character is ',' | '-' | '–') {
+  for number in unicode.split_where(numbers, separates_lengths) {
     size = number.trim().to_int() else return (line, none)
     total = total.checked_add(size) else return (line, none)
   }
 
   (text, total)
+}
+
+fn separates_lengths(character: Char) -> Bool {
+  character == ',' or unicode.category(character) == :dash_punctuation
 }
