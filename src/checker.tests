@@ -97,6 +97,16 @@ test "a clue with another fault is wrong, even if its letters are undecided" {
   expect checked(open.replace(old_text, new_text)).1.verdict() == :wrong
 }
 
+test "a bad anagram is wrong, even after a step that doesn't say what it makes" {
+  (_, findings) = checked("""
+    clue: Pet broke tool thing
+    answer: CATTOLL
+    definition: "thing"
+    workings: [join [synonym "Pet"] [anagram "broke" [literal "tool"] = TOLL]]
+    """)
+  expect findings.verdict() == :wrong and findings.faults is [:stuck(:dead_end(_))]
+}
+
 test "unused and reused words are found, whatever else is wrong" {
   misused = carpet.replace(`link: "'s"`, `link: "in"`)
   expect checked(misused).1.verdict() == :words_misused
