@@ -166,3 +166,54 @@ test "accepts just the answers that a plain model can make" (moves: Moves) {
 
   if model.makes.is_empty() { expect solved(model.workings, "A").starts_with("dead end") }
 }
+
+// The kinds of step whose letters can't be worked out.
+type Unknown = synonym | anagram | hidden | too_many_ways
+
+table unknown_step(unknown: Unknown) -> Text {
+  :synonym       => `[synonym "x"]`
+  :anagram       => `[anagram "x" [literal "ab"]]`
+  :hidden        => `[hidden "x" [literal "ab"]]`
+  :too_many_ways => "[join {`[insert "x" [literal "x"] into [literal "abcde"]]`.repeat(12)}]"
+}
+
+// Where some workings can be, in relation to an unknown step.
+type Setting = after(Unknown) | before(Unknown) | in_stated_join(Unknown) | in_anagram
+type Settings = List<Setting> where it.size <= 3
+
+fn set_in(setting: Setting, workings: Str) -> Text {
+  match setting {
+    :after(unknown) => "[join {unknown_step(unknown)} {workings}]"
+    :before(unknown) => "[insert \"x\" {workings} into {unknown_step(unknown)}]"
+    :in_stated_join(unknown) => "[join {unknown_step(unknown)} {workings} = AB]"
+    :in_anagram => "[anagram \"x\" {workings}]"
+  }
+}
+
+test "a step that goes wrong is found, wherever the unknown steps are" (
+  moves: Moves,
+  below: Unknown?,
+  settings: Settings,
+  is_wrong: Bool,
+) {
+  model = model_of(moves)
+  made = model.makes.keys().first() else return
+
+  // If the unknown step is below the one that's checked, a step between them states its letters.
+  part = below.map(unknown => "[join {unknown_step(unknown)} {model.workings} = {made}]")
+    else model.workings
+  letters = if is_wrong { made + "X" } else { made }
+  var text = "[hidden \"x\" [reverse \"x\" [reverse \"x\" {part}]] = {letters}]"
+  for setting in settings { text = set_in(setting, text) }
+
+  outcome = solved("[join {text} {unknown_step(:synonym)}]", "AB")
+  if is_wrong {
+    expect outcome == "dead end at hidden"
+  } else {
+    expect outcome.starts_with("unstated") or outcome == "too open at join"
+  }
+}
+
+test "workings that state another answer are wrong, whatever step is unknown" (unknown: Unknown) {
+  expect solved("[reverse \"x\" {unknown_step(unknown)} = TAC]", "GOD") == "makes TAC"
+}
