@@ -37,8 +37,9 @@
 - Only the first step whose letters go wrong is reported. All other faults are reported together.
 - If trying every position would mean writing more than about ten million letters, the clue is left
   undecided, with a request for `= LETTERS` on its inner steps. So is a clue with an inner synonym,
-  abbreviation, anagram or hidden word that doesn't give its letters. Both exit with 1. If such a
-  clue has any other fault, it's called wrong.
+  abbreviation, anagram or hidden word that doesn't give its letters. Both exit with 1, and name only
+  the first such step. If such a clue has any other fault, it's called wrong. To find one, every step
+  whose parts' letters are stated or can be worked out is still checked.
 - The fixed wording of a hint is the same whatever the answer, even if that's LETTERS or ANAGRAM.
 - Workings with a fault get no hints. Workings that only misuse words still get them.
 - A mistake in a file's syntax stops the run before any clue is checked, and so do input with no

@@ -70,7 +70,7 @@ fn letters_of_each(parts: [Frozen<Worked>]) -> List<Letters> { parts.map(part =>
 
 pub type Stuck =
   | dead_end(DeadEnd)
-  | other_answer(Letters)  // The workings hold, but they say that they make these letters.
+  | other_answer(Letters)  // No step goes wrong, but the last says that it makes these letters.
   | unstated(Step)  // This free step doesn't say what it makes, so nothing can be decided.
   | too_open(Step)  // There are too many ways to try at this step, so nothing can be decided.
 
@@ -101,7 +101,8 @@ pub fn solve(workings: Step, answer: Letters) -> Worked {
   var budget = letter_budget
   found = find_ways(workings, wanted, edit budget)
   if wanted != answer { fail Stuck.other_answer(wanted) }
-  found[0].value
+  if found.doubt is some(doubt) { fail doubt }
+  found.ways[0].value
 }
 
 // The ways to make one step, each with different letters.
@@ -114,21 +115,28 @@ spec fn offers(ways: [Frozen<Worked>], letters: Letters) -> Bool {
   any way in ways { way.letters == letters }
 }
 
-// Whether `ways` are ways to fill in the step, and have all the letters that any way could make.
-spec fn are_all_ways(ways: [Frozen<Worked>], step: Step, wanted: Letters?) -> Bool {
-  (every way in ways { fills_in(way.value, step) and allows(wanted, way.letters) })
-    and every other: Worked {
-      if fills_in(other, step) and allows(wanted, other.letters) { offers(ways, other.letters) }
-    }
+// Whether `ways` have all the letters that any way to fill in the step could make.
+spec fn misses_nothing(ways: [Frozen<Worked>], step: Step, wanted: Letters?) -> Bool {
+  every other: Worked {
+    if fills_in(other, step) and allows(wanted, other.letters) { offers(ways, other.letters) }
+  }
 }
 
+spec fn all_fill_in(ways: [Frozen<Worked>], step: Step, wanted: Letters?) -> Bool {
+  ways.size > 0 and every way in ways { fills_in(way.value, step) and allows(wanted, way.letters) }
+}
+
+// `doubt` is about the first step, in this one or below it, whose letters couldn't be worked out.
+// If there is one, the ways are only good for finding a later dead end, and there may be none.
+data Found { ways: Ways, doubt: Stuck? }
+
 // Returns one way for each run of letters that the step can make. All of them are kept, because
-// it may be a later step that shows where an insertion or a deletion had to be.
-fn find_ways(step: Step, wanted: Letters?, edit budget: Int) -> Ways {
+// it may be a later step that shows where an insertion or a deletion had to be. A doubt doesn't end
+// the search, since another step may be plainly wrong.
+fn find_ways(step: Step, wanted: Letters?, edit budget: Int) -> Found {
   proved require step.stated is none or step.stated == wanted
-  claim if succeeds { result.size > 0 and are_all_ways(result, step, wanted) }
   claim if succeeds {
-    states_enough(step) and (wanted is not none or not step.operation.is_free)
+    result.ways.is_empty() or misses_nothing(result.ways, step, wanted)
   }
 
   claim if fails Stuck.dead_end(_) {
@@ -137,43 +145,92 @@ fn find_ways(step: Step, wanted: Letters?, edit budget: Int) -> Ways {
     }
   }
 
-  claim never fails Stuck.other_answer(_)
-  claim if fails Stuck.unstated(_) {
-    not states_enough(step) or wanted is none and step.operation.is_free
-  }
-
-  claim if fails Stuck.too_open(_) { effort(step) > old budget }
-  claim if succeeds { budget >= old budget - effort(step) }
+  claim if fails { fails Stuck.dead_end(_) }
   claim if succeeds {
-    result.size <= if wanted is none { tries(step) } else { 1 }
+    match result.doubt {
+      none => states_enough(step) and (wanted is not none or not step.operation.is_free)
+      some(:unstated(_)) => not states_enough(step) or wanted is none and step.operation.is_free
+      some(:too_open(_)) => effort(step) > old budget
+      some(:dead_end(_) | :other_answer(_)) => false
+    }
   }
 
-  if step.operation.is_free and wanted is none { fail Stuck.unstated(step) }
+  claim if succeeds and result.doubt is none {
+    all_fill_in(result.ways, step, wanted)
+      and budget >= old budget - effort(step)
+      and result.ways.size <= if wanted is none { tries(step) } else { 1 }
+  }
 
-  var choices = List<Ways>()
+  var choices = List<Ways>(), doubt: Stuck? = none
   for at, part in step.parts {
     invariant choices.size == at
-    invariant budget >= old budget - step.parts[..at].sum(done => effort(done))
-    invariant every done in 0..at { 0 < choices[done].size <= most_ways(step.parts[done]) }
     invariant every done in 0..at {
-      are_all_ways(choices[done], step.parts[done], step.parts[done].stated)
+      choices[done].is_empty()
+        or misses_nothing(choices[done], step.parts[done], step.parts[done].stated)
     }
 
-    choices.push(find_ways(part, part.stated, edit budget))
+    invariant match doubt {
+      none => every done in step.parts[..at] {
+        states_enough(done) and (done.stated is not none or not done.operation.is_free)
+      }
+      some(:unstated(_)) => not states_enough(step)
+      some(:too_open(_)) => effort(step) > old budget
+      some(:dead_end(_) | :other_answer(_)) => false
+    }
+
+    invariant if doubt is none {
+      budget >= old budget - step.parts[..at].sum(done => effort(done))
+    }
+
+    invariant if doubt is none {
+      every done in 0..at {
+        all_fill_in(choices[done], step.parts[done], step.parts[done].stated)
+          and choices[done].size <= most_ways(step.parts[done])
+      }
+    }
+
+    inner = find_ways(part, part.stated, edit budget)
+    choices.push(inner.ways)
+    if doubt is none { doubt = inner.doubt }
   }
 
-  proof cost_is_bounded(step, choices)
-  cost = letters_to_write(step.operation, choices) else fail Stuck.too_open(step)
-  if cost > budget { fail Stuck.too_open(step) }
-  budget -= cost
+  if step.operation.is_free and wanted is none {
+    return Found { ways: [], doubt: doubt else Stuck.unstated(step) }
+  }
+
+  if choices.any(choice => choice.is_empty()) { return Found { ways: on_trust(wanted), doubt } }
+
+  prove if doubt is none {
+    exact_cost(step.operation, choices) <= letters_into(step) * tries(step)
+      and most_results(step.operation, letters_into(step)) * combination_count(choices)
+        <= tries(step)
+  } by {
+    cost_is_bounded(step, choices)
+  }
+
+  if letters_to_write(step.operation, choices) is some(cost) and cost <= budget {
+    budget -= cost
+  } else {
+    return Found { ways: on_trust(wanted), doubt: doubt else Stuck.too_open(step) }
+  }
 
   tried = combinations(choices)
-  found = apply_to_each(step, wanted, tried)
-  if found.is_empty() {
+  ways = apply_to_each(step, wanted, tried)
+  if ways.is_empty() {
     fail Stuck.dead_end(DeadEnd { step, wanted, tried: tried.map(parts => letters_of_each(parts)) })
   }
 
-  found
+  Found { ways, doubt }
+}
+
+// Stands in for a step that's in doubt, so that the steps around it can be checked against the
+// letters that it states.
+fn on_trust(stated: Letters?) -> Ways {
+  if stated is some(letters) and not letters.is_empty() {
+    [Frozen.of(Worked { operation: :literal, quotes: [], parts: [], letters })]
+  } else {
+    []
+  }
 }
 
 spec fn parts_fill_in(parts: [Frozen<Worked>], step: Step) -> Bool {
@@ -183,9 +240,11 @@ spec fn parts_fill_in(parts: [Frozen<Worked>], step: Step) -> Bool {
 fn apply_to_each(step: Step, wanted: Letters?, tried: [Parts]) -> Ways {
   proved require step.stated is none or step.stated == wanted
   proved require wanted is not none or not step.operation.is_free
-  proved require every parts in tried { parts_fill_in(parts, step) }
-  proved require states_enough(step)
-  claim every way in result { fills_in(way.value, step) and allows(wanted, way.letters) }
+  spec is_certain = states_enough(step) and every parts in tried { parts_fill_in(parts, step) }
+  claim if is_certain {
+    every way in result { fills_in(way.value, step) and allows(wanted, way.letters) }
+  }
+
   claim every parts in tried {
     every made: Letters {
       if follows(step.operation, inputs_from(parts), made) and allows(wanted, made) {
@@ -195,15 +254,22 @@ fn apply_to_each(step: Step, wanted: Letters?, tried: [Parts]) -> Ways {
   }
 
   claim wanted is none or result.size <= 1
-  claim result.size <= most_results(step.operation, letters_into(step)) * tried.size
+  claim if is_certain {
+    result.size <= most_results(step.operation, letters_into(step)) * tried.size
+  }
 
   var found = List<Frozen<Worked>>(), seen = Set<Letters>()
   for at, parts in tried {
     invariant every letters in seen { offers(found, letters) }
     invariant if wanted is some(only) { found.size <= Int(seen.has(only)) }
-    invariant found.size <= most_results(step.operation, letters_into(step)) * at
+    invariant if is_certain {
+      found.size <= most_results(step.operation, letters_into(step)) * at
+    }
 
-    proof parts_are_short(parts, step)
+    prove if is_certain { letter_count(inputs_from(parts)) <= letters_into(step) } by {
+      parts_are_short(parts, step)
+    }
+
     spec earlier = found.size
     for done, letters in results(step.operation, letters_of_each(parts), wanted) {
       invariant found.size <= earlier + done
