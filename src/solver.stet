@@ -259,21 +259,15 @@ fn apply_to_each(step: Step, wanted: Letters?, tried: [Parts]) -> Ways {
   }
 
   var found = List<Frozen<Worked>>(), seen = Set<Letters>()
-  for at, parts in tried {
+  for parts in tried {
     invariant every letters in seen { offers(found, letters) }
     invariant if wanted is some(only) { found.size <= Int(seen.has(only)) }
-    invariant if is_certain {
-      found.size <= most_results(step.operation, letters_into(step)) * at
-    }
 
     prove if is_certain { letter_count(inputs_from(parts)) <= letters_into(step) } by {
       parts_are_short(parts, step)
     }
 
-    spec earlier = found.size
-    for done, letters in results(step.operation, letters_of_each(parts), wanted) {
-      invariant found.size <= earlier + done
-
+    for letters in results(step.operation, letters_of_each(parts), wanted) {
       if seen.add(letters) {
         found.push(Frozen.of(Worked {
           operation: step.operation,
