@@ -8,7 +8,13 @@
 - Is it an anagram if no letter moves? For now it is, and the explanation says that none moved.
 - Should a clue be left undecided if it repeats itself too much for its words to be matched? For now
   the words of the best placing that was found are pointed out, with a warning. That's the one case
-  in which rule 5 may not hold.
+  in which rule 5 may not hold. The shortest such clue seen had 32 words, 30 of them "a" or "b".
+- Should a hint quote words as the clue spells them? For now it quotes them as the workings do, so
+  `[literal "chocoLATE Rabbits"]` shows LATER in capitals in a hint.
+- Should a symbol inside a literal count as used, though it gives no letters? For now it does, so an
+  anagram of `[literal "£ tea"]` can be EAT, with no remark on the £.
+- Should (1'5), (4 3) or (7, two words) be read as a length? For now they're words of the clue, so
+  they're pointed out as unused, and the length isn't checked.
 
 ## Rules that must always hold
 1. An answer is only accepted if every step really makes its letters, and the last makes the answer.
@@ -35,11 +41,12 @@
 - Any kind of space, such as a no-break one, is read as a plain space.
 - Every step has to make at least one letter.
 - Only the first step whose letters go wrong is reported. All other faults are reported together.
+- If a bad anagram's part can be made in several ways, all are tried, but the fault names the first.
 - If trying every position would mean writing more than about ten million letters, the clue is left
   undecided, with a request for `= LETTERS` on its inner steps. So is a clue with an inner synonym,
   abbreviation, anagram or hidden word that doesn't give its letters. Both exit with 1, and name only
-  the first such step. If such a clue has any other fault, it's called wrong. To find one, every step
-  whose parts' letters are stated or can be worked out is still checked.
+  the first such step. If such a clue has any other fault, it's called wrong. To find one, every
+  step whose parts' letters are stated or can be worked out is still checked.
 - The fixed wording of a hint is the same whatever the answer, even if that's LETTERS or ANAGRAM.
 - Workings with a fault get no hints. Workings that only misuse words still get them.
 - A mistake in a file's syntax stops the run before any clue is checked, and so do input with no

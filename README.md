@@ -97,7 +97,8 @@ same letters, counting repeats, and an insertion has some of its container on ea
 - The letters that a hint gives, as in `You get CAT`, never contain the answer, and a pattern always
   leaves a square blank.
 - A hint may quote the clue's own words, even if they contain the answer: for STAR, it may say
-  `Use the letters of "start".` It quotes nothing else.
+  `Use the letters of "start".` It quotes nothing else. The capitals and punctuation are those of
+  the workings, so writing `"chocoLATE Rabbits"` there gives LATER away.
 - Both hold for every hint that a report puts into words, and a report of hints never includes the
   explanation. Which hints are given, and their wording, are only tested.
 
@@ -107,8 +108,8 @@ turning a literal's text into letters returns, and use the program's own code fo
 ## What's only tested
 - Reading the files, including lengths and the list's entries, and turning text into letters and
   words.
-- That a clue with another fault is called wrong even if its letters are undecided, and which step
-  or entry a fault names.
+- That a clue is called wrong if one step is undecided and there's a fault elsewhere, even in
+  another step, and which step or entry a fault names.
 - All that's printed, the order of the hints, and the exit codes. Generated clues with every kind of
   step check that printed hints hold the answer only inside quotations from the clue, and that
   misused words are shown in both styles, beside other faults.
