@@ -5,15 +5,17 @@ import ./explanation
 import ./hints { Hint, keeps_back, quoted_by }
 import ./phrases { Phrase }
 import ./puzzle { Clue }
-import ./rules { is_in_clue, quotations }
+import ./rules { is_in_clue, is_verbatim, quotations }
 import ./solver { filling_in_adds_no_quote, has_quote }
 import ./wording { printable }
 
 pub type Style = explanation | hints(most: Int?)
 
-// A hint keeps the answer back, except that it may quote the clue's own words.
+// A hint keeps the answer back, except that it may quote the clue's own text.
 pub spec fn may_be_shown(hint: Hint, clue: Clue) -> Bool {
-  keeps_back(hint, clue.answer) and every quote in quoted_by(hint) { is_in_clue(quote, clue) }
+  keeps_back(hint, clue.answer) and every quote in quoted_by(hint) {
+    is_in_clue(quote, clue) and is_verbatim(quote, clue.phrase)
+  }
 }
 
 // Misused words are pointed out here, and not by each style, so that no style can leave them out.

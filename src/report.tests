@@ -1,3 +1,4 @@
+import random { Rng }
 import ./helpers { carpet, checked }
 import ./coverage
 import ./samples { Sample, sample_from }
@@ -145,6 +146,56 @@ test "printed hints hold the answer only where they quote the clue" (seed: u32) 
     given = unquoted.upper_ascii().bytes.filter(byte => byte is 'Q' | 'Z')
     expect not given.contains(sample.answer)
   }
+}
+
+// Writes a word with any mix of capitals and accents.
+fn respelled(edit rng: Rng, word: Str) -> Text {
+  var text = ""
+  for letter in word.chars {
+    text.add(if rng.below(2) == 0 { "{letter}" } else { "{letter}".upper_ascii() })
+    if rng.below(8) == 0 { text.add("\u{301}") }
+  }
+
+  text
+}
+
+const gaps: List<Text> = [" ", "  ", ", ", "-", "’", "! (", " … ", "\t", "\u{1b}"]
+
+// Returns each word in a new spelling, with a gap before and after it. Word n is at 2n + 1.
+fn respelled_pieces(edit rng: Rng, words: Str) -> List<Text> {
+  var pieces: List<Text> = [gaps[rng.below(gaps.size)]]
+  for word in words.words() {
+    pieces += [respelled(edit rng, word), gaps[rng.below(gaps.size)]]
+  }
+
+  pieces
+}
+
+fn with_quotations_changed(text: Str, change: fn(Str) -> Text) -> Text {
+  var pieces = List<Text>()
+  for at, piece in text.split('"').list() {
+    pieces.push(if at % 2 == 0 { piece } else { change(piece) })
+  }
+
+  pieces.join("\"")
+}
+
+test "hints quote the clue's text at its first place, however anything is spelled" (seed: u32) {
+  sample = sample_from(seed)
+  var rng = random.new(seed)
+  plain = sample.quotes.join(" ")
+  pieces = respelled_pieces(edit rng, plain)
+  text = with_quotations_changed(sample.file(), quote => respelled_pieces(edit rng, quote).join(""))
+    .replace("clue: {plain}", "clue: {pieces.join("")}")
+
+  expected = with_quotations_changed(printed(sample.file(), :hints(none)).join("\n"), quote => {
+    (before, _) = " {plain} ".cut_text(" {quote} ")
+    first = before.words().count()
+    end = first + quote.words().count()
+    pieces[2 * first + 1..2 * end].join("").replace("\t", " ").replace("\u{1b}", "\u{fffd}")
+  })
+
+  expect printed(text, :hints(none)).join("\n") == expected
 }
 
 test "an explanation of sound workings ends with their answer" (seed: u32) {

@@ -1,6 +1,6 @@
 // What it means for a clue's workings to be right. Only claims use this, and it's kept apart from
 // the checker so that one slip can't change both.
-import ./coverage { says }
+import ./coverage { says, starts_of }
 import ./letters { Letters, letters_of }
 import ./operations { Operation }
 import ./phrases { Phrase, keys_in }
@@ -18,6 +18,15 @@ pub spec fn is_in_clue(quote: Phrase, clue: Clue) -> Bool {
   opaque
 
   says(keys_in(clue.phrase), keys_in(quote))
+}
+
+// Whether a quotation is cut from the clue's own text, at the first place that has its words: from
+// the start of the first of them to the end of the last.
+pub spec fn is_verbatim(quote: Phrase, clue: Phrase) -> Bool {
+  starts_of(keys_in(clue), keys_in(quote)).first() is some(at)
+    and clue.words.get(at) is some(first)
+    and clue.words.get(at + quote.words.size - 1) is some(last)
+    and clue.text.slice(first.start, last.end) == quote.text
 }
 
 // The words of each quotation that's in the clue.
