@@ -9,8 +9,6 @@
 - Should a clue be left undecided if it repeats itself too much for its words to be matched? For now
   the words of the best placing that was found are pointed out, with a warning. That's the one case
   in which rule 5 may not hold. The shortest such clue seen had 32 words, 30 of them "a" or "b".
-- Should a hint quote words as the clue spells them? For now it quotes them as the workings do, so
-  `[literal "chocoLATE Rabbits"]` shows LATER in capitals in a hint.
 - Should a symbol inside a literal count as used, though it gives no letters? For now it does, so an
   anagram of `[literal "£ tea"]` can be EAT, with no remark on the £.
 - Should (1'5), (4 3) or (7, two words) be read as a length? For now they're words of the clue, so
@@ -24,7 +22,8 @@
 5. Clue words that are unused or used twice are always pointed out, and no others are.
 6. A synonym or an abbreviation only counts if it's on the group's own list.
 7. The letters that a hint gives never contain the answer, and a pattern never fills every square.
-   A hint may quote the clue's own words, even if they contain the answer, and quotes nothing else.
+8. A hint quotes only text that stands in the clue, character for character, however the workings
+   spell it. It may do so even if that text contains the answer.
 
 ## Other rules
 - Case, accents, spaces and punctuation don't count as letters. Digits do. Ø and Ł are O and L,
@@ -47,6 +46,9 @@
   abbreviation, anagram or hidden word that doesn't give its letters. Both exit with 1, and name only
   the first such step. If such a clue has any other fault, it's called wrong. To find one, every
   step whose parts' letters are stated or can be worked out is still checked.
+- A quotation in a hint runs from the start of its first word to the end of its last, at the first
+  place where the clue has those words. Control characters and unusual spaces are replaced, as in
+  the clue's own line. The full explanation quotes as the workings do.
 - The fixed wording of a hint is the same whatever the answer, even if that's LETTERS or ANAGRAM.
 - Workings with a fault get no hints. Workings that only misuse words still get them.
 - A mistake in a file's syntax stops the run before any clue is checked, and so do input with no

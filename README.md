@@ -97,8 +97,9 @@ same letters, counting repeats, and an insertion has some of its container on ea
 - The letters that a hint gives, as in `You get CAT`, never contain the answer, and a pattern always
   leaves a square blank.
 - A hint may quote the clue's own words, even if they contain the answer: for STAR, it may say
-  `Use the letters of "start".` It quotes nothing else. The capitals and punctuation are those of
-  the workings, so writing `"chocoLATE Rabbits"` there gives LATER away.
+  `Use the letters of "start".` It quotes nothing else. Each quotation is cut from the clue's text,
+  at the first place that has its words, so `"chocoLATE Rabbits"` in the workings is quoted as
+  `"chocolate rabbits"`. That control characters in it are replaced is only tested.
 - Both hold for every hint that a report puts into words, and a report of hints never includes the
   explanation. Which hints are given, and their wording, are only tested.
 

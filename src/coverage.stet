@@ -100,6 +100,13 @@ pub fn appears_in(clue: [Text], quote: [Text]) -> Bool {
   not occurrences(clue, quote).is_empty()
 }
 
+pub fn first_place(clue: [Text], quote: [Text]) -> Span {
+  proved require says(clue, quote)
+  claim is_place(result, clue, quote) and starts_of(clue, quote).first() == Int(result.start)
+
+  occurrences(clue, quote)[0]
+}
+
 pub spec fn starts_of(clue: [Text], quote: [Text]) -> [Int] {
   range_list(0, clue.size - quote.size + 1).filter(at => clue[at..at + quote.size] == quote)
 }

@@ -1,7 +1,9 @@
 // Hints for a clue whose workings hold, from the gentlest to the strongest.
+import ./coverage { first_place, says }
 import ./letters { Letters, find_run, has_run, spell }
 import ./operations { Operation }
-import ./phrases { Phrase }
+import ./phrases { Phrase, keys_in }
+import ./rules { is_verbatim }
 import ./solver { Worked, has_quote }
 import ./wording { quoted, series }
 
@@ -31,18 +33,31 @@ pub spec fn quoted_by(hint: Hint) -> [Phrase] {
   }
 }
 
-// Whether a hint quotes nothing but the definitions and what the steps quote, and any pattern has a
-// square for each letter.
-pub spec fn is_about(hint: Hint, definitions: [Phrase], worked: Worked) -> Bool {
+// Whether a hint quotes nothing but the clue's own text for the definitions and what the steps
+// quote, and any pattern has a square for each letter.
+pub spec fn is_about(hint: Hint, clue: Phrase, definitions: [Phrase], worked: Worked) -> Bool {
   if hint is :pattern(squares) { return squares.size == worked.letters.size }
-  every quote in quoted_by(hint) { definitions.has(quote) or has_quote(worked, quote) }
+  every quote in quoted_by(hint) {
+    is_verbatim(quote, clue) and any written: Phrase {
+      (definitions.has(written) or has_quote(worked, written))
+        and keys_in(written) == keys_in(quote)
+    }
+  }
 }
 
-pub fn hints(definitions: [Phrase], worked: Worked) -> List<Hint> {
-  claim every hint in result { keeps_back(hint, worked.letters) }
-  claim every hint in result { is_about(hint, definitions, worked) }
+// Whether the clue has the words of the definitions, and all those that the steps quote.
+pub spec fn says_all(clue: Phrase, definitions: [Phrase], worked: Worked) -> Bool {
+  every quote: Phrase {
+    if definitions.has(quote) or has_quote(worked, quote) { says(keys_in(clue), keys_in(quote)) }
+  }
+}
 
-  all_hints(definitions, worked).filter(hint => not gives_away(hint, worked.letters))
+pub fn hints(clue: Phrase, definitions: [Phrase], worked: Worked) -> List<Hint> {
+  proved require says_all(clue, definitions, worked)
+  claim every hint in result { keeps_back(hint, worked.letters) }
+  claim every hint in result { is_about(hint, clue, definitions, worked) }
+
+  all_hints(clue, definitions, worked).filter(hint => not gives_away(hint, worked.letters))
 }
 
 // A piece such as STAR would spell out the answer TAR, even though it isn't the last step.
@@ -54,11 +69,12 @@ fn gives_away(hint: Hint, answer: [Char]) -> Bool {
   }
 }
 
-fn all_hints(definitions: [Phrase], worked: Worked) -> List<Hint> {
-  claim every hint in result { is_about(hint, definitions, worked) }
+fn all_hints(clue: Phrase, definitions: [Phrase], worked: Worked) -> List<Hint> {
+  proved require says_all(clue, definitions, worked)
+  claim every hint in result { is_about(hint, clue, definitions, worked) }
 
   steps = worked.in_order()
-  var found: List<Hint> = [:definition(definitions)]
+  var found: List<Hint> = [:definition(as_in_clue(definitions, clue))]
 
   // These are in a fixed order, so that they don't show how the steps nest.
   devices = Operation.all.filter(
@@ -68,25 +84,41 @@ fn all_hints(definitions: [Phrase], worked: Worked) -> List<Hint> {
 
   for step in reverse steps {
     if not step.operation.is_source() and not step.quotes.is_empty() {
-      found.push(:indicator(step.quotes, step.operation))
+      found.push(:indicator(as_in_clue(step.quotes, clue), step.operation))
     }
   }
 
   for step in steps {
-    invariant every hint in found { is_about(hint, definitions, worked) }
+    invariant every hint in found { is_about(hint, clue, definitions, worked) }
 
     if step.operation.is_source() {
-      found.push(:source(step.quotes, step.operation, step.letters.size))
+      found.push(:source(as_in_clue(step.quotes, clue), step.operation, step.letters.size))
     }
   }
 
   found.push(pattern(worked.letters, at => at == 0))
   for step in steps {
-    if step.operation != :literal { found.push(:piece(step.quotes, step.letters)) }
+    if step.operation != :literal {
+      found.push(:piece(as_in_clue(step.quotes, clue), step.letters))
+    }
   }
 
   if worked.letters.size > 2 { found.push(pattern(worked.letters, at => at % 2 == 0)) }
   found
+}
+
+// Returns the clue's own text for each quotation. The workings may spell one so as to show the
+// answer, as "chocoLATE Rabbits" does.
+fn as_in_clue(quotes: [Phrase], clue: Phrase) -> List<Phrase> {
+  proved require every quote in quotes { says(keys_in(clue), keys_in(quote)) }
+  claim result.map(quote => keys_in(quote)) == quotes.map(quote => keys_in(quote))
+  claim every quote in result { is_verbatim(quote, clue) }
+
+  words = clue.keys()
+  quotes.map(quote => {
+    place = first_place(words, quote.keys())
+    clue.excerpt(place.start, place.end)
+  })
 }
 
 fn pattern(answer: [Char], is_shown: fn(Int) -> Bool) -> Hint {

@@ -3,11 +3,13 @@ import ./helpers { carpet, checked }
 fn hints_for(text: Str) -> Text {
   (clue, findings) = checked(text)
   worked = findings.worked else panic("the workings make the answer")
-  hints(clue.definitions, worked).map(describe).join("\n")
+  hints(clue.phrase, clue.definitions, worked).map(describe).join("\n")
 }
 
+// Gives the hints for some workings, in a clue that has all the words that they quote.
 fn hints_of(workings: Str, answer: Str) -> Text {
-  hints_for("clue: word\nanswer: {answer}\ndefinition: \"word\"\nworkings: {workings}")
+  words = "word up topless spot idol flat pitch x ox"
+  hints_for("clue: {words}\nanswer: {answer}\ndefinition: \"word\"\nworkings: {workings}")
 }
 
 test "hints get gradually stronger" {

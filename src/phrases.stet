@@ -37,6 +37,21 @@ pub fn Phrase.keys(self) -> List<Text> {
   @words.map(word => word.key)
 }
 
+// Returns the words from `start` up to `end`, which isn't included, with the text between them.
+pub fn Phrase.excerpt(self, start: Size, end: Size) -> Phrase {
+  require start < end <= @words.size
+
+  offset = @words[start].start
+  Phrase {
+    text: @text[offset..@words[end - 1].end],
+    words: @words[start..end].map(word => Word {
+      ..word,
+      start: word.start - offset,
+      end: word.end - offset,
+    }),
+  }
+}
+
 // Text that's pasted in may have accents as separate characters, and soft hyphens.
 fn continues_word(character: Char) -> Bool {
   is_letter_or_digit(character)

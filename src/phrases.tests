@@ -28,3 +28,11 @@ test "every kind of apostrophe ends a word, and isn't a letter" {
   expect keys_of("it{apostrophe}s") == "IT S"
   expect spell(letters_of("it{apostrophe}s")) == "ITS"
 }
+
+test "an excerpt is the phrase that its own text would make" (text: Text) {
+  phrase = Phrase("(a, {text}) b!")
+  for end in 1..=phrase.words.size {
+    excerpt = phrase.excerpt(end / 2, end)
+    expect excerpt == Phrase(excerpt.text) and excerpt.keys() == phrase.keys()[end / 2..end]
+  }
+}

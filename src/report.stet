@@ -54,13 +54,13 @@ fn hint_lines(clue: Clue, findings: Findings, most: Int?) -> List<Text> {
   (some(worked), []) = (findings.worked, findings.faults)
     else return ["There are no hints for this clue. Leave out --hints to see what's wrong."]
 
-  series = hints.hints(clue.definitions, worked)
   prove every quote: Phrase {
     if has_quote(worked, quote) { quotations(clue).has(quote) }
   } by {
     filling_in_adds_no_quote(worked, clue.workings, quote)
   }
 
+  series = hints.hints(clue.phrase, clue.definitions, worked)
   var lines = List<Text>()
   for at, hint in series.first_items(most else series.size) {
     lines.push("Hint {at + 1} of {series.size}: {hints.describe(hint)}")
