@@ -27,7 +27,7 @@ pub fn Operation.is_source(self) -> Bool { self is :literal | :synonym | :abbrev
 pub spec fn follows(operation: Operation, inputs: [Letters], made: [Char]) -> Bool {
   made.size > 0 and match operation {
     :literal | :synonym | :abbreviation => inputs.size == 0
-    :anagram => inputs is [fodder] and has_same_letters(fodder, made)
+    :anagram => inputs is [fodder] and has_same_letters(fodder, made) and made != fodder
     :join => made == inputs.flat_map(input => input)
     :reverse => inputs is [word] and made == word.reversed()
     :insert => inputs is [inner, outer] and is_insertion(inner, outer, made)

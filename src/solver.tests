@@ -1,4 +1,5 @@
 import scan
+import ./faults
 import ./letters { letters_of, spell }
 
 // Returns the letters of each step, innermost first, or else where the solver got stuck.
@@ -83,11 +84,25 @@ fn unary_model(name: Str, part: Model, change: fn(Str) -> Text) -> Model {
   Model { workings: "[{name} \"x\" {part.workings}]", makes: Set.of(makes) }
 }
 
-// Sorts the letters of the last word that the part can make.
+fn sorted_letters(word: Str) -> Text { word.bytes.sorted().utf8_lossy() }
+
+// The words that the part can make, which have the letters of `made` in another order.
+fn fodder_for(made: Str, part: Model) -> List<Text> {
+  part.makes.keys().filter(word => word != made and sorted_letters(word) == sorted_letters(made))
+}
+
+// Sorts the letters of the last word that the part can make, or reverses them if they're sorted
+// already. That moves none if they're all alike.
 fn anagram_model(part: Model) -> Model {
   word = part.makes.keys().last() else return part
-  sorted = word.bytes.sorted().utf8_lossy()
-  Model { workings: "[anagram \"x\" {part.workings} = {sorted}]", makes: Set.of([sorted]) }
+  made = if word.bytes.is_sorted() {
+    word.bytes.reversed().utf8_lossy()
+  } else {
+    sorted_letters(word)
+  }
+
+  makes: List<Text> = if fodder_for(made, part).is_empty() { [] } else { [made] }
+  Model { workings: "[anagram \"x\" {part.workings} = {made}]", makes: Set.of(makes) }
 }
 
 // `change` says what the step can make by cutting the second part into `left` and `right`.
@@ -165,6 +180,37 @@ test "accepts just the answers that a plain model can make" (moves: Moves) {
   }
 
   if model.makes.is_empty() { expect solved(model.workings, "A").starts_with("dead end") }
+}
+
+test "an anagram needs some way of making its part that it changes, at any depth" (
+  moves: Moves,
+  is_inner: Bool,
+) {
+  part = model_of(moves)
+  for word in part.makes.keys().first_items(10) {
+    for made in [word, sorted_letters(word), word[1..] + "A"] {
+      anagram = "[anagram \"x\" {part.workings} = {made}]"
+      var input = scan.new(if is_inner { "[first \"y\" {anagram}]" } else { anagram })
+      step = workings.read_step(edit input)
+      answer = letters_of(if is_inner { made[..1] } else { made })
+      fodder = fodder_for(made, part)
+
+      worked = solve(step, answer) catch stuck {
+        expect fodder.is_empty()
+        fault = faults.describe(:stuck(stuck), answer)
+        if part.makes.has(made) {
+          expect fault == "The anagram at \"x\" moves no letter of {made}."
+        } else {
+          expect fault.starts_with("The anagram at \"x\" can't turn ")
+        }
+
+        continue
+      }
+
+      shown = if is_inner { worked.parts[0].inputs() } else { worked.inputs() }
+      expect fodder.has(spell(shown[0]))
+    }
+  }
 }
 
 // The kinds of step whose letters can't be worked out.
