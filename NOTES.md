@@ -5,7 +5,6 @@
   such words are pointed out. For now it fails, with a verdict which says that the letters work. So
   an all-in-one clue, whose definition is also its wordplay, always has its words pointed out.
 - May a deletion take letters that aren't next to each other? For now it takes one unbroken run.
-- Is it an anagram if no letter moves? For now it is, and the explanation says that none moved.
 - Should a clue be left undecided if it repeats itself too much for its words to be matched? For now
   the words of the best placing that was found are pointed out, with a warning. That's the one case
   in which rule 5 may not hold. The shortest such clue seen had 32 words, 30 of them "a" or "b".
@@ -16,9 +15,10 @@
 
 ## Rules that must always hold
 1. An answer is only accepted if every step really makes its letters, and the last makes the answer.
-2. An anagram uses exactly the same letters, counting repeats.
+2. An anagram uses exactly the same letters, counting repeats, in a different order.
 3. An insertion goes strictly inside its container, never before or after it.
-4. Workings that can make the answer are never called wrong: every position is considered first.
+4. Workings that can make the answer are never called wrong: every position is considered first,
+   and so is every way of making an anagram's part.
 5. Clue words that are unused or used twice are always pointed out, and no others are.
 6. A synonym or an abbreviation only counts if it's on the group's own list.
 7. The letters that a hint gives never contain the answer, and a pattern never fills every square.
@@ -40,7 +40,9 @@
 - Any kind of space, such as a no-break one, is read as a plain space.
 - Every step has to make at least one letter.
 - Only the first step whose letters go wrong is reported. All other faults are reported together.
-- If a bad anagram's part can be made in several ways, all are tried, but the fault names the first.
+- If an anagram's part can be made in several ways, one with the same letters in another order is
+  enough, and the explanation shows it. If there's none, the fault is that no letter moves if one of
+  the ways is the anagram's own result. Otherwise it names the first way.
 - If trying every position would mean writing more than about ten million letters, the clue is left
   undecided, with a request for `= LETTERS` on its inner steps. So is a clue with an inner synonym,
   abbreviation, anagram or hidden word that doesn't give its letters. Both exit with 1, and name only

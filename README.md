@@ -52,7 +52,7 @@ a `clue:` line or in a quotation.
 | `[literal "dirty room"]` | the letters of those clue words |
 | `[synonym "animal" = CAT]` | CAT, if the list gives it |
 | `[abbreviation "right" = R]` | R, if the list gives it |
-| `[anagram "mixed" A = LETTERS]` | exactly A's letters, in the order given |
+| `[anagram "mixed" A = LETTERS]` | exactly A's letters, in the order given, which has to differ from A's |
 | `[hidden "some" A = LETTERS]` | an unbroken run of A's letters |
 | `[join A B …]` | the parts, one after another |
 | `[reverse "back" A]` | A backwards |
@@ -72,7 +72,8 @@ These hold for the steps, words and entries as they were read from the files. Wo
 (src/rules.stet) if any length that's given is the answer's, every quotation is in the clue, and
 some choice of positions makes the answer, with each step obeying its rule, each literal having its
 own letters, and each synonym or abbreviation on the list of its kind. An anagram uses exactly the
-same letters, counting repeats, and an insertion has some of its container on each side.
+same letters, counting repeats, in a different order, and an insertion has some of its container on
+each side.
 
 **The verdict**
 - It only says that the answer follows, or that the letters work, if the workings are sound.

@@ -31,7 +31,6 @@ fn method(step: Worked) -> Text {
   match step.operation {
     :literal => "as written"
     :synonym | :abbreviation => step.operation.noun
-    :anagram if inputs[0] == step.letters => "anagram of {words[0]}, with no letter moved"
     :anagram => "anagram of {words[0]}"
     :join => words.join(" + ")
     :reverse => "{words[0]} reversed"

@@ -43,6 +43,8 @@ fn describe_dead_end(dead_end: DeadEnd) -> Text {
   operation = dead_end.step.operation
   possible = Set.of(dead_end.tried.flat_map(inputs => results(operation, inputs, none))).keys()
   match (operation, dead_end.wanted) {
+    (:anagram, some(wanted)) if dead_end.tried.any(inputs => inputs[0] == wanted) =>
+      "moves no letter of {spell(wanted)}."
     (:anagram, some(wanted)) => bad_anagram(dead_end.tried[0][0], wanted)
     (:hidden, some(wanted)) =>
       "can't find {spell(wanted)}, in one piece, in {options(dead_end, 0)}."

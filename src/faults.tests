@@ -19,6 +19,19 @@ test "a bad anagram names the letters that differ" {
   expect faults_of(text, "STOOL").ends_with("STOOL: it is short of S.")
 }
 
+test "an anagram that moves nothing is named as such, whichever way of making its part that is" {
+  expect faults_of(`[anagram "by" [literal "a"]]`, "A")
+    == `The anagram at "by" moves no letter of A.`
+
+  // The deletion makes BNANA, BANNA or BANAN, so the anagram's part is N or else A.
+  part = `[first "at" [behead "an" [delete "ab" [literal "a"] from [literal "banana"]]]]`
+  text = "[anagram \"by\" {part}]"
+  letter = each("N", "A")
+  expect faults_of(text, letter) == "The anagram at \"by\" moves no letter of {letter}."
+  expect faults_of(text, "B")
+    == `The anagram at "by" can't turn N into B: it has N left over, and is short of B.`
+}
+
 test "a bad insertion lists every position" {
   text = `[insert "by" [literal "tool"] into [literal "abcd"]]`
   listed = `The insertion at "by" can make ATOOLBCD, ABTOOLCD or ABCTOOLD, but not`

@@ -99,7 +99,7 @@ pub fn results(operation: Operation, inputs: [Letters], wanted: Letters?) -> Lis
 fn candidates(operation: Operation, inputs: [Letters], wanted: Letters?) -> List<Letters> {
   match (operation, inputs, wanted) {
     (:literal | :synonym | :abbreviation, [], some(made)) => [made]
-    (:anagram, [fodder], some(made)) if is_anagram(fodder, made) => [made]
+    (:anagram, [fodder], some(made)) if made != fodder and is_anagram(fodder, made) => [made]
     (:join, _, _) => [inputs.flat_map(input => input)]
     (:reverse, [word], _) => [word.reversed()]
     (:insert, [inner, outer], _) => insertions(inner, outer)

@@ -27,20 +27,20 @@ test "an explanation shows each step, innermost first" {
 test "each operation has its own wording" {
   text = """
     clue: a b c d e f g an bananas
-    answer: NAA
+    answer: AAN
     definition: "a"
     workings: [anagram "b" [anagram "c" [reverse "d" [behead "e" [curtail "f"
       [delete "g" [literal "an"] from [literal "bananas"] = BANAS]]]] = NAA]]
     """
   expect explained(text).lines()[4..12].join("\n").replace("    \"", "\"") == """
-    "an"       as written                            = AN
-    "bananas"  as written                            = BANANAS
-    "g"        BANANAS without AN: B[AN]ANAS         = BANAS
-    "f"        BANAS without its last letter         = BANA
-    "e"        BANA without its first letter         = ANA
-    "d"        ANA reversed                          = ANA
-    "c"        anagram of ANA                        = NAA
-    "b"        anagram of NAA, with no letter moved  = NAA
+    "an"       as written                     = AN
+    "bananas"  as written                     = BANANAS
+    "g"        BANANAS without AN: B[AN]ANAS  = BANAS
+    "f"        BANAS without its last letter  = BANA
+    "e"        BANA without its first letter  = ANA
+    "d"        ANA reversed                   = ANA
+    "c"        anagram of ANA                 = NAA
+    "b"        anagram of NAA                 = AAN
     """
 }
 

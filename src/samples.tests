@@ -38,9 +38,10 @@ fn any_step(edit rng: Rng, word: Str, depth: Int) -> Sample {
   letters = part.answer
   size = letters.size
   at = rng.below(size)
+  rotated = letters[at..] + letters[..at]
   match rng.below(9) {
     0 => around("reverse", word, part, letters.bytes.reversed().utf8_lossy())
-    1 => stating(around("anagram", word, part, letters[at..] + letters[..at]))
+    1 if rotated != letters => stating(around("anagram", word, part, rotated))
     2 => stating(around("hidden", word, part, letters[at / 2..at + 1]))
     3 if size > 1 => around("behead", word, part, letters[1..])
     4 if size > 1 => around("curtail", word, part, letters[..size - 1])
