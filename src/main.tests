@@ -319,6 +319,123 @@ test "an anagram is explained by a way of making its part that it changes" with 
   })
 }
 
+test "lengths that newspapers print aren't blamed as unused words" with scenarios {
+  with_tool(() => {
+    input = """
+      clue: Co-lock broken on the hour (1'5)
+      answer: O'CLOCK
+      definition: "on the hour"
+      workings: [anagram "broken" [literal "Co-lock"]]
+
+      clue: Stirred tame tin drink (4 3)
+      answer: MINT TEA
+      definition: "drink"
+      workings: [anagram "Stirred" [literal "tame tin"]]
+
+      clue: Stirred tame tin drink (7, two words)
+      answer: MINT TEA
+      definition: "drink"
+      workings: [anagram "Stirred" [literal "tame tin"]]
+
+      clue: Stirred tame tin drink (7, 2 words)
+      answer: MINT TEA
+      definition: "drink"
+      workings: [anagram "Stirred" [literal "tame tin"]]
+      """
+    expect run_command("", input: input) == CommandResult {
+      stdout: """
+        Clue 1: Co-lock broken on the hour (1'5)
+          Answer: OCLOCK
+          Definition: "on the hour"
+          Wordplay:
+            "Co-lock"  as written         = COLOCK
+            "broken"   anagram of COLOCK  = OCLOCK
+          The answer follows from the clue.
+
+        Clue 2: Stirred tame tin drink (4 3)
+          Answer: MINTTEA
+          Definition: "drink"
+          Wordplay:
+            "tame tin"  as written          = TAMETIN
+            "Stirred"   anagram of TAMETIN  = MINTTEA
+          The answer follows from the clue.
+
+        Clue 3: Stirred tame tin drink (7, two words)
+          Answer: MINTTEA
+          Definition: "drink"
+          Wordplay:
+            "tame tin"  as written          = TAMETIN
+            "Stirred"   anagram of TAMETIN  = MINTTEA
+          The answer follows from the clue.
+
+        Clue 4: Stirred tame tin drink (7, 2 words)
+          Answer: MINTTEA
+          Definition: "drink"
+          Wordplay:
+            "tame tin"  as written          = TAMETIN
+            "Stirred"   anagram of TAMETIN  = MINTTEA
+          The answer follows from the clue.
+
+        """,
+    }
+  })
+}
+
+test "those lengths are checked by their total, and other brackets hold words" with scenarios {
+  with_tool(() => {
+    input = """
+      clue: Co-lock broken on the hour (1’4)
+      answer: O'CLOCK
+      definition: "on the hour"
+      workings: [anagram "broken" [literal "Co-lock"]]
+
+      clue: Stirred tame tin drink (5, 2 words)
+      answer: MINT TEA
+      definition: "drink"
+      workings: [anagram "Stirred" [literal "tame tin"]]
+
+      clue: Stirred tame tin drink (7, see above)
+      answer: MINT TEA
+      definition: "drink"
+      workings: [anagram "Stirred" [literal "tame tin"]]
+      """
+    expect run_command("", input: input) == CommandResult {
+      exit_code: 1,
+      stdout: """
+        Clue 1: Co-lock broken on the hour (1’4)
+          Answer: OCLOCK
+          Definition: "on the hour"
+          Wordplay:
+            "Co-lock"  as written         = COLOCK
+            "broken"   anagram of COLOCK  = OCLOCK
+          The clue asks for 5 letters, but OCLOCK has 6.
+          The answer doesn't follow from these workings.
+
+        Clue 2: Stirred tame tin drink (5, 2 words)
+          Answer: MINTTEA
+          Definition: "drink"
+          Wordplay:
+            "tame tin"  as written          = TAMETIN
+            "Stirred"   anagram of TAMETIN  = MINTTEA
+          The clue asks for 5 letters, but MINTTEA has 7.
+          The answer doesn't follow from these workings.
+
+        Clue 3: Stirred tame tin drink (7, see above)
+          Answer: MINTTEA
+          Definition: "drink"
+          Wordplay:
+            "tame tin"  as written          = TAMETIN
+            "Stirred"   anagram of TAMETIN  = MINTTEA
+          Unused: "7", "see", "above"
+            Stirred tame tin drink (7, see above)
+                                    ^  ^^^ ^^^^^
+          The letters work, but each word of the clue should be used exactly once.
+
+        """,
+    }
+  })
+}
+
 test "input that can't be used makes the exit code 2" with scenarios {
   with_tool(() => {
     write_file("broken", rats.replace("]]", "]"))
