@@ -64,6 +64,81 @@ test "a length may have any kind of dash" {
   }
 }
 
+test "a length may have any kind of apostrophe" {
+  for apostrophe in "'’‘‛`´′＇ʹʻʼʽʾʿˈˊ՚❛❜\u{2035}\u{ff40}\u{2cb}\u{5f3}\u{7f4}\u{7f5}".chars {
+    expect split_length("Hour (1{apostrophe}5)") == ("Hour ", 6)
+  }
+}
+
+table Separator | text: Str {
+  comma         | ","
+  dash          | "–"
+  apostrophe    | "’"
+  space         | " "
+}
+
+table Count | text: Str {
+  word      | "two"
+  capitals  | "TWO"
+  accented  | "de\u{301}ux"
+  number    | "2"
+  huge      | "99999999999999999999"
+}
+
+// A length such as (4, 3-2, three words), with `padding` wherever it may have spaces.
+data Length { first: u8, others: List<(Separator, u8)>, count: Count?, padding: Padding }
+type Padding = Int where 0 <= it <= 2
+
+fn Length.pieces(self) -> List<Text> {
+  var pieces: List<Text> = ["{@first}"]
+  for (separator, number) in @others { pieces += ["{separator.text}", "{number}"] }
+  if @count is some(count) { pieces += [",", "{count.text} ", "words"] }
+  pieces
+}
+
+fn clue_ending_in(pieces: [Text], padding: Padding) -> Text {
+  gap = " ".repeat(padding)
+  "Drink (hot) ({gap}{pieces.join(gap)}{gap})"
+}
+
+test "a length of any form is the total of its numbers, without its ending" (length: Length) {
+  total = Int(length.first) + length.others.sum(((_, number)) => Int(number))
+  expect split_length(clue_ending_in(length.pieces(), length.padding)) == ("Drink (hot) ", total)
+}
+
+test "a length with anything else in it stays among the words" (length: Length, position: u8) {
+  var pieces = length.pieces()
+  pieces.insert(Int(position) % (pieces.size + 1), each(" or so ", ",,", "?", "/", "\""))
+  line = clue_ending_in(pieces, length.padding)
+  expect split_length(line) == (line, none)
+}
+
+test "a length's ending is a comma, one word or number, and \"words\" in any case" {
+  expect split_length(each("Tea (7, Two Words)", "Tea (7,2 WORDS)", "Tea (7, 3 words)"))
+    == ("Tea ", 7)
+
+  inside = each(
+    "two words",
+    "2 words",
+    ", two words",
+    "7 two words",
+    "7-2 words",
+    "7, words",
+    "7, 2words",
+    "7, one word",
+    "7, two swords",
+    "7, see above",
+    "7, twenty-one words",
+    "7, two words, 3",
+    "7, two words, two words",
+    "7,",
+    "7'",
+    "'7",
+    " ",
+  )
+  expect split_length("Tea ({inside})") == ("Tea ({inside})", none)
+}
+
 test "any kind of space does for a plain one, anywhere in a file" {
   text = sample.replace("(3)", "( 1, 2 )")
   for space in characters_in(:space_separator) {
