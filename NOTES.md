@@ -10,8 +10,6 @@
   in which rule 5 may not hold. The shortest such clue seen had 32 words, 30 of them "a" or "b".
 - Should a symbol inside a literal count as used, though it gives no letters? For now it does, so an
   anagram of `[literal "£ tea"]` can be EAT, with no remark on the £.
-- Should (1'5), (4 3) or (7, two words) be read as a length? For now they're words of the clue, so
-  they're pointed out as unused, and the length isn't checked.
 
 ## Rules that must always hold
 1. An answer is only accepted if every step really makes its letters, and the last makes the answer.
@@ -36,7 +34,8 @@
   repeats itself too much to try every way, which takes dozens of words, the report says so, and
   may then point out words that a better choice would have used. README.md gives the limit.
 - An entry in the word list only works in the direction written, and only as its own kind.
-- A length such as (4,3) or (4-3), with any kind of dash, is checked by its total.
+- In a length's ending, "words" may be in any case. The count before it is one word as a clue's
+  words go, so (7, twenty-one words) isn't a length, and nor is (7, one word).
 - Any kind of space, such as a no-break one, is read as a plain space.
 - Every step has to make at least one letter.
 - Only the first step whose letters go wrong is reported. All other faults are reported together.

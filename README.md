@@ -47,6 +47,12 @@ of the clue should be quoted once: by `definition:`, by a step, or by `link:`, w
 that only connect the others. The length and `link:` are optional. `#` starts a comment, except on
 a `clue:` line or in a quotation.
 
+A length goes in round brackets at the end of the clue, and is checked by its total. Its numbers may
+be parted by a comma, any kind of dash or apostrophe, or spaces alone: (7), (4,3), (4-3), (1'5) or
+(4 3). It may end with a comma, one word or number, and `words`, as in (7, two words) or
+(7, 2 words). That ending is neither added up nor checked. Anything else in brackets is among the
+clue's words.
+
 | Step | Makes |
 |-|-|
 | `[literal "dirty room"]` | the letters of those clue words |

@@ -117,20 +117,40 @@ fn Draft.finish(self, input: Scanner) -> Clue {
   Clue { line: @line, phrase, length, answer, definitions: @definitions, links: @links, workings }
 }
 
-// Takes a length such as (7), (4,3) or (4-3) off the end of a clue, and adds it up. Anything else
-// in brackets is left among the clue's words.
+// Takes a length such as (7), (4,3), (4 3) or (7, two words) off the end of a clue, and adds it up.
+// Anything else in brackets is left among the clue's words.
 fn split_length(line: Str) -> (Str, Int?) {
   (text, some(bracketed)) = line.cut_last('(') else return (line, none)
-  numbers = bracketed.strip_suffix(")") else return (line, none)
+  inside = bracketed.strip_suffix(")") else return (line, none)
   var total = 0
-  for number in unicode.split_where(numbers, separates_lengths) {
-    size = number.trim().to_int() else return (line, none)
-    total = total.checked_add(size) else return (line, none)
+  for numbers in unicode.split_where(without_word_count(inside), separates_lengths) {
+    if numbers.is_blank() { return (line, none) }
+    for number in numbers.words() {
+      size = number.to_int() else return (line, none)
+      total = total.checked_add(size) else return (line, none)
+    }
   }
 
   (text, total)
 }
 
+// Takes an ending such as ", two words" or ", 2 words" off a length.
+fn without_word_count(length: Str) -> Str {
+  (numbers, some(ending)) = length.cut_last(',') else return length
+  [count, noun] = ending.words().list() else return length
+  is_one_word = Phrase(count).words is [word] and word.start == 0 and word.end == count.size
+  if is_one_word and noun.equals_no_case_ascii("words") { numbers } else { length }
+}
+
 fn separates_lengths(character: Char) -> Bool {
-  character == ',' or unicode.category(character) == :dash_punctuation
+  character == ',' or unicode.category(character) == :dash_punctuation or is_apostrophe(character)
+}
+
+// Unicode has no category for these. The lines have the marks that are typed for an apostrophe,
+// the modifier letters like them, their full-width forms, and those of Armenian, Hebrew and N'Ko.
+fn is_apostrophe(character: Char) -> Bool {
+  character is '\'' | '‘' | '’' | '‛' | '❛' | '❜' | '`' | '´' | '′' | '\u{2035}'
+    or character is '\u{2b9}' | '\u{2bb}'..='\u{2bf}' | '\u{2c8}' | '\u{2ca}' | '\u{2cb}'
+    or character is '\u{ff07}' | '\u{ff40}'
+    or character is '\u{55a}' | '\u{5f3}' | '\u{7f4}' | '\u{7f5}'
 }
