@@ -1,15 +1,7 @@
 # Notes
 
 ## Open questions
-- Does a clue fail if its letters work but a word is unused or used twice? SPEC.md only says that
-  such words are pointed out. For now it fails, with a verdict which says that the letters work. So
-  an all-in-one clue, whose definition is also its wordplay, always has its words pointed out.
-- May a deletion take letters that aren't next to each other? For now it takes one unbroken run.
-- Should a clue be left undecided if it repeats itself too much for its words to be matched? For now
-  the words of the best placing that was found are pointed out, with a warning. That's the one case
-  in which rule 5 may not hold. The shortest such clue seen had 32 words, 30 of them "a" or "b".
-- Should a symbol inside a literal count as used, though it gives no letters? For now it does, so an
-  anagram of `[literal "£ tea"]` can be EAT, with no remark on the £.
+None.
 
 ## Rules that must always hold
 1. An answer is only accepted if every step really makes its letters, and the last makes the answer.
@@ -17,7 +9,9 @@
 3. An insertion goes strictly inside its container, never before or after it.
 4. Workings that can make the answer are never called wrong: every position is considered first,
    and so is every way of making an anagram's part.
-5. Clue words that are unused or used twice are always pointed out, and no others are.
+5. Clue words that are unused or used twice are always pointed out, and no others are. The one
+   exception is past the search limit, where the words of the best placing found are pointed out,
+   with a warning.
 6. A synonym or an abbreviation only counts if it's on the group's own list.
 7. The letters that a hint gives never contain the answer, and a pattern never fills every square.
 8. A hint quotes only text that stands in the clue, character for character, however the workings
@@ -28,6 +22,9 @@
   and Æ, Œ and ß are two letters each.
 - A hyphen or an apostrophe ends a word, so the "s" of "animal's" has to be quoted too. A symbol
   such as £, & or ½ is a word.
+- A symbol inside a literal counts as used, though it gives no letters, since "B&B" for BB is usual.
+- A word that's unused or used twice fails the clue, with a verdict which says that the letters
+  work. So an all-in-one clue, whose definition is also its wordplay, always fails.
 - A quotation has to be consecutive words of the clue. If it isn't, that's a fault, and it uses
   none of them.
 - If a clue repeats a word, quotations are placed so as to leave the fewest words unused. If it
@@ -35,8 +32,9 @@
   may then point out words that a better choice would have used. README.md gives the limit.
 - An entry in the word list only works in the direction written, and only as its own kind.
 - In a length's ending, "words" may be in any case. The count before it is one word as a clue's
-  words go, so (7, twenty-one words) isn't a length, and nor is (7, one word).
+  words go, so (7, twenty-one words) isn't a length. Nor is (7, one word).
 - Any kind of space, such as a no-break one, is read as a plain space.
+- A deletion takes one unbroken run.
 - Every step has to make at least one letter.
 - Only the first step whose letters go wrong is reported. All other faults are reported together.
 - If an anagram's part can be made in several ways, one with the same letters in another order is

@@ -138,3 +138,14 @@ test "a pasted length isn't blamed as unused words, and is still checked" {
   expect findings_with("(6)", "(3{separator}3)").verdict() == :follows
   expect findings_with("(6)", "(3{separator}4)").faults == [:wrong_length(7)]
 }
+
+test "a symbol inside a literal counts as used, though it gives no letters" {
+  text = """
+    clue: Pellet from B&B (2)
+    answer: BB
+    definition: "Pellet"
+    link: "from"
+    workings: [literal "B&B"]
+    """
+  expect checked(text).1.verdict() == :follows
+}
