@@ -179,12 +179,13 @@ fn place(clue: [Text], quotes: [List<Text>]) -> (List<Span>, Bool) {
   var layouts = Heap<Layout>(), seen = Set<(Size, List<Int>)>(), is_best = true
   layouts.push(Layout.empty(clue, quotes), is_more_promising)
 
-  // No layout that's on course has been seen beyond this depth, so `seen` can't hide the next one.
   spec var depth = 0
   loop {
     invariant every layout in layouts.items() { is_layout(layout, clue, quotes) }
     invariant is_heap(layouts.items(), is_more_promising)
     invariant if is_best { has_lead(layouts.items(), depth, clue, quotes) }
+
+    // No layout that's on course has been seen beyond `depth`, so `seen` can't hide the next one.
     invariant every key in seen {
       key.0 <= depth or not is_on_course(key.0, key.1, clue, quotes)
     }
