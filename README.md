@@ -117,10 +117,12 @@ turning a literal's text into letters returns, and use the program's own code fo
 - Reading the files, including lengths and the list's entries, and turning text into letters and
   words.
 - That a clue is called wrong if one step is undecided and there's a fault elsewhere, even in
-  another step, and which step or entry a fault names.
+  another step, and which step or entry a fault names. So is which of its two faults a bad anagram
+  gets.
 - All that's printed, the order of the hints, and the exit codes. Generated clues with every kind of
-  step check that printed hints hold the answer only inside quotations from the clue, and that
-  misused words are shown in both styles, beside other faults.
+  step check that printed hints hold the answer only inside quotations from the clue, that those
+  are the clue's own text however it and the workings are spelled, and that misused words are shown
+  in both styles, beside other faults.
 - That a search for places that wasn't finished says so, and that very large inputs get a report.
 
 ## What's checked at run time

@@ -24,7 +24,11 @@ insertion='[insert "in" [literal "x"] into [literal "abcde"]]'
 expect_report "$(repeat 8 'x in abcde ')" "$(repeat 8 ABCDXE)" \
   "[join $(repeat 8 "$insertion")]" 0 'The answer follows'
 
-# Thirty of them, which can't all be tried.
+# An anagram of those eight, which the first of all the ways leaves unmoved.
+expect_report "mad $(repeat 8 'x in abcde ')" "$(repeat 8 AXBCDE)" \
+  "[anagram \"mad\" [join $(repeat 8 "$insertion")]]" 0 'The answer follows'
+
+# Thirty insertions, which can't all be tried.
 expect_report "$(repeat 30 'x in abcde ')" "$(repeat 30 ABCDXE)" \
   "[join $(repeat 30 "$insertion")]" 1 'until they say more'
 
