@@ -66,6 +66,10 @@ clue's words.
 | `[delete "without" A from B]` | B without one unbroken A, from any position |
 | `[behead "topless" A]`, `[curtail "endless" A]` | A without its first or last letter |
 | `[first "leaders of" A …]`, `[last "ends of" A …]` | the first or last letter of each part |
+| `[odd "oddly" A]` | letters 1, 3, 5… of A, which needs 2 letters or more: FIEND gives FED |
+| `[even "regularly" A]` | letters 2, 4, 6… of A, which needs 2 or more: FRIEND gives RED |
+| `[middle "heart of" A]` | the middle letter or two of A, which needs 3 or more: STONE gives O, and TOWN gives OW |
+| `[outer "extremely" A]` | the first and last letters of A, which needs 3 or more: WISTFUL gives WL |
 
 A and B are steps themselves. Any step may end with `= LETTERS`, which is then checked. Those shown
 with it need it, unless they're outermost. A join may quote words too, as in `[join "with" A B]`,

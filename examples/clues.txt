@@ -35,3 +35,8 @@ clue: Some chocolate rabbits, afterwards (5)
 answer: LATER
 definition: "afterwards"
 workings: [hidden "Some" [literal "chocolate rabbits"]]
+
+clue: Heart of stone, extremely wistful bird (3)
+answer: OWL
+definition: "bird"
+workings: [join [middle "Heart of" [literal "stone"]] [outer "extremely" [literal "wistful"]]]

@@ -39,8 +39,10 @@ fn method(step: Worked) -> Text {
     :behead => "{words[0]} without its first letter"
     :curtail => "{words[0]} without its last letter"
     :hidden => "hidden in {show_hidden(inputs[0], step.letters)}"
-    :first | :last if words.size == 1 => "{step.operation.name} letter of {words[0]}"
-    :first | :last => "{step.operation.name} letters of {words.join(", ")}"
+    :first | :last | :odd | :even | :middle | :outer => {
+      noun = if step.letters.size == 1 { "letter" } else { "letters" }
+      "{step.operation.name} {noun} of {words.join(", ")}"
+    }
   }
 }
 

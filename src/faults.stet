@@ -1,7 +1,7 @@
 // Says what's wrong with a clue's workings, in words that can settle an argument.
 import ./checker { Fault, Unsupported }
 import ./letters { Letters, left_over, spell }
-import ./operations { results }
+import ./operations { fewest_to_choose_from, results }
 import ./solver { DeadEnd }
 import ./wording { alternatives, quoted, series }
 import ./workings { Step }
@@ -53,6 +53,8 @@ fn describe_dead_end(dead_end: DeadEnd) -> Text {
     (:insert, _) => "needs a container of two letters or more, and has {options(dead_end, 1)}."
     (:delete, _) if not dead_end.tried.any(inputs => inputs[0] == inputs[1]) =>
       "can't find {options(dead_end, 0)}, in one piece, in {options(dead_end, 1)}."
+    _ if fewest_to_choose_from(operation) is some(fewest) =>
+      "needs {fewest} letters or more, and has {options(dead_end, 0)}."
     else => "leaves no letters."
   }
 }

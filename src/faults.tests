@@ -51,6 +51,18 @@ test "a bad deletion" {
     == `The deletion at "by" leaves no letters.`
 }
 
+test "a bad choice of letters lists every way, whether its part is too short or not" {
+  long = `[insert "at" [literal "a"] into [literal "tool"]]`
+  expect faults_of("[odd \"by\" {long}]", "TOO")
+    == `The choice of odd letters at "by" can make TOL or TAL, but not TOO.`
+
+  short = "[even \"an\" {long}]"
+  expect faults_of("[reverse \"ab\" [outer \"by\" {short}]]", "OA")
+    == `The choice of outer letters at "by" needs 3 letters or more, and has AO, OO or OA.`
+  expect faults_of(`[even "by" [literal "a"]]`, "A")
+    == `The choice of even letters at "by" needs 2 letters or more, and has A.`
+}
+
 test "other steps that go wrong" {
   expect faults_of(`[hidden "by" [literal "stress"]]`, "REST")
     == `The hidden word at "by" can't find REST, in one piece, in STRESS.`

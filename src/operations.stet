@@ -17,10 +17,21 @@ pub table Operation | is_free: Bool | noun: Str {
   hidden            | true          | "hidden word"
   first             | false         | "choice of first letters"
   last              | false         | "choice of last letters"
+  odd               | false         | "choice of odd letters"
+  even              | false         | "choice of even letters"
+  middle            | false         | "choice of middle letters"
+  outer             | false         | "choice of outer letters"
 }
 
 // Whether it takes its letters from the clue or the word list, and not from other steps.
 pub fn Operation.is_source(self) -> Bool { self is :literal | :synonym | :abbreviation }
+
+// The fewest letters that a part needs, if the operation chooses from it by their positions.
+pub table fewest_to_choose_from(operation: Operation) -> Int? {
+  :odd or :even     => 2
+  :middle or :outer => 3
+  else              => none
+}
 
 // The rules of wordplay: whether an operation can turn `inputs` into `made`. A source has no
 // inputs, and its letters are checked against the clue or the word list instead.
@@ -37,6 +48,10 @@ pub spec fn follows(operation: Operation, inputs: [Letters], made: [Char]) -> Bo
     :hidden => inputs is [text] and has_run(text, made)
     :first => made.size == inputs.size and every at, word in inputs { word.first() == made[at] }
     :last => made.size == inputs.size and every at, word in inputs { word.last() == made[at] }
+    :odd => inputs is [word] and word.size >= 2 and is_every_other(word, made)
+    :even => inputs is [word] and word.size >= 2 and is_every_other(word[1..], made)
+    :middle => inputs is [word] and word.size >= 3 and is_middle(word, made)
+    :outer => inputs is [word] and word.size >= 3 and made == word[..1] + word[word.size - 1..]
   }
 }
 
@@ -52,6 +67,19 @@ pub spec fn is_insertion(inner: [Char], outer: [Char], made: [Char]) -> Bool {
 pub spec fn is_deletion(removed: [Char], whole: [Char], made: [Char]) -> Bool {
   any at in 0..=whole.size - removed.size {
     whole[at..at + removed.size] == removed and made == whole[..at] + whole[at + removed.size..]
+  }
+}
+
+// The first letter, the third and so on, as far as the word goes.
+pub spec fn is_every_other(word: [Char], made: [Char]) -> Bool {
+  word.size <= 2 * made.size <= word.size + 1
+    and every at, letter in made { word[2 * at] == letter }
+}
+
+// One letter or two, with as many of the word's letters before them as after.
+pub spec fn is_middle(word: [Char], made: [Char]) -> Bool {
+  made.size <= 2 and any margin in 0..word.size {
+    margin + made.size + margin == word.size and made == word[margin..margin + made.size]
   }
 }
 
@@ -97,6 +125,10 @@ pub fn results(operation: Operation, inputs: [Letters], wanted: Letters?) -> Lis
 }
 
 fn candidates(operation: Operation, inputs: [Letters], wanted: Letters?) -> List<Letters> {
+  if fewest_to_choose_from(operation) is some(fewest) and inputs.any(word => word.size < fewest) {
+    return []
+  }
+
   match (operation, inputs, wanted) {
     (:literal | :synonym | :abbreviation, [], some(made)) => [made]
     (:anagram, [fodder], some(made)) if made != fodder and is_anagram(fodder, made) => [made]
@@ -109,6 +141,10 @@ fn candidates(operation: Operation, inputs: [Letters], wanted: Letters?) -> List
     (:hidden, [text], some(made)) if find_run(text, made) is not none => [made]
     (:first, _, _) if not inputs.has([]) => [inputs.map(word => word[0])]
     (:last, _, _) if not inputs.has([]) => [inputs.map(word => word[word.size - 1])]
+    (:odd, [word], _) => [List.filled_by((word.size + 1) / 2, at => word[2 * at])]
+    (:even, [word], _) => [List.filled_by(word.size / 2, at => word[2 * at + 1])]
+    (:middle, [word], _) => [copy word[(word.size - 1) / 2..word.size / 2 + 1]]
+    (:outer, [word], _) => [[word[0], word[word.size - 1]]]
     else => []
   }
 }

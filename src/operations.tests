@@ -53,3 +53,16 @@ test "first and last take one letter from each part" {
   expect made_by(:first, "BIG ANGRY DOG") == "BAD"
   expect made_by(:last, "BIG ANGRY DOG") == "GYG"
 }
+
+test "letters are chosen by their positions, from a part that's long enough" {
+  (word, odd, even, middle, outer) = each(
+    ("A", "", "", "", ""),
+    ("AB", "A", "B", "", ""),
+    ("ABC", "AC", "B", "B", "AC"),
+    ("ABCD", "AC", "BD", "BC", "AD"),
+    ("ABCDE", "ACE", "BD", "C", "AE"),
+    ("ABCDEF", "ACE", "BDF", "CD", "AF"),
+  )
+  expect made_by(:odd, word) == odd and made_by(:even, word) == even
+  expect made_by(:middle, word) == middle and made_by(:outer, word) == outer
+}

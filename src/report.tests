@@ -62,6 +62,18 @@ test "hidden words and single letters are shown where they came from" {
   )
 }
 
+test "a choice that makes just one letter says so" {
+  text = """
+    clue: a b c d at owl
+    answer: AWW
+    definition: "a"
+    workings: [join [odd "b" [literal "at"]] [even "c" [literal "owl"]]
+      [middle "d" [literal "owl"]]]
+    """
+  expect explained(text)
+    .contains(each("odd letter of AT", "even letter of OWL", "middle letter of OWL"))
+}
+
 test "words are pointed out beside other faults" {
   text =
     carpet.replace(`link: "'s"`, `link: "in animal"`).replace("answer: CARPET", "answer: CATRPE")

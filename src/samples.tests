@@ -39,7 +39,7 @@ fn any_step(edit rng: Rng, word: Str, depth: Int) -> Sample {
   size = letters.size
   at = rng.below(size)
   rotated = letters[at..] + letters[..at]
-  match rng.below(9) {
+  match rng.below(13) {
     0 => around("reverse", word, part, letters.bytes.reversed().utf8_lossy())
     1 if rotated != letters => stating(around("anagram", word, part, rotated))
     2 => stating(around("hidden", word, part, letters[at / 2..at + 1]))
@@ -51,6 +51,10 @@ fn any_step(edit rng: Rng, word: Str, depth: Int) -> Sample {
       parts = pair(literal(letters[at..at + 1]), "from", part)
       around("delete", word, parts, letters[..at] + letters[at + 1..])
     }
+    7 if size > 1 => around("odd", word, part, every_other(letters))
+    8 if size > 1 => around("even", word, part, every_other(letters[1..]))
+    9 if size > 2 => around("middle", word, part, middle_of(letters))
+    10 if size > 2 => around("outer", word, part, letters[..1] + letters[size - 1..])
     else => {
       other = any_step(edit rng, "{word}2", depth - 1)
       if at == 0 {
@@ -65,6 +69,14 @@ fn any_step(edit rng: Rng, word: Str, depth: Int) -> Sample {
       )
     }
   }
+}
+
+fn every_other(letters: Str) -> Text {
+  if letters.size <= 2 { letters[..1] } else { letters[..1] + every_other(letters[2..]) }
+}
+
+fn middle_of(letters: Str) -> Text {
+  if letters.size <= 2 { letters } else { middle_of(letters[1..letters.size - 1]) }
 }
 
 fn any_source(edit rng: Rng, word: Str) -> Sample {

@@ -71,7 +71,19 @@ table Piece | text: Str {
   bba       | "BBA"
 }
 
-type Move = push(Piece) | join | reverse | insert | delete | behead | curtail | anagram
+type Choice = odd | even | middle | outer
+
+type Move =
+  | push(Piece)
+  | join
+  | reverse
+  | insert
+  | delete
+  | behead
+  | curtail
+  | anagram
+  | choose(Choice)
+
 type Moves = List<Move> where it.size <= 8
 data Model { workings: Text, makes: Set<Text> }
 
@@ -82,6 +94,26 @@ fn piece_model(piece: Piece) -> Model {
 fn unary_model(name: Str, part: Model, change: fn(Str) -> Text) -> Model {
   makes = part.makes.map(word => change(word)).filter(word => word != "")
   Model { workings: "[{name} \"x\" {part.workings}]", makes: Set.of(makes) }
+}
+
+// Returns no letters if the word is too short.
+fn chosen_letters(choice: Choice, word: Str) -> Text {
+  if word.size < 2 or word.size < 3 and choice is :middle | :outer { return "" }
+
+  var chosen = ""
+  for number in 1..=word.size {
+    (before, after) = (number - 1, word.size - number)
+    is_chosen = match choice {
+      :odd => number % 2 == 1
+      :even => number % 2 == 0
+      :middle => (before - after).abs() <= 1
+      :outer => before == 0 or after == 0
+    }
+
+    if is_chosen { chosen.add(word[before..number]) }
+  }
+
+  chosen
 }
 
 fn sorted_letters(word: Str) -> Text { word.bytes.sorted().utf8_lossy() }
@@ -151,6 +183,7 @@ fn apply(move: Move, below: Model, top: Model) -> Model {
     :behead => unary_model("behead", top, word => word[1..])
     :curtail => unary_model("curtail", top, word => word[..word.size - 1])
     :anagram => anagram_model(top)
+    :choose(choice) => unary_model(choice.name, top, word => chosen_letters(choice, word))
     :join => binary_model("join", "", below, top, (one, left, right) => "{one}{left}{right}")
     :insert => binary_model(
       "insert",
