@@ -42,7 +42,7 @@ That file prints:
         "in"        RPE inside CAT: CA(RPE)T  = CARPET
       The answer follows from the clue.
 
-Synonyms and abbreviations can be in any of the files, so the group can share one list. Every word
+Entries for the word list can be in any of the files, so the group can share one list. Every word
 of the clue should be quoted once: by `definition:`, by a step, or by `link:`, which is for words
 that only connect the others. The length and `link:` are optional. `#` starts a comment, except on
 a `clue:` line or in a quotation.
@@ -66,6 +66,7 @@ clue's words.
 | `[delete "without" A from B]` | B without one unbroken A, from any position |
 | `[behead "topless" A]`, `[curtail "endless" A]` | A without its first or last letter |
 | `[first "leaders of" A …]`, `[last "ends of" A …]` | the first or last letter of each part |
+| `[homophone "we hear" A = LETTERS]` | LETTERS, if the list pairs them with some way of making A |
 | `[odd "oddly" A]` | letters 1, 3, 5… of A, which needs 2 letters or more: FIEND gives FED |
 | `[even "regularly" A]` | letters 2, 4, 6… of A, which needs 2 or more: FRIEND gives RED |
 | `[middle "heart of" A]` | the middle letter or two of A, which needs 3 or more: STONE gives O, and TOWN gives OW |
@@ -74,6 +75,19 @@ clue's words.
 A and B are steps themselves. Any step may end with `= LETTERS`, which is then checked. Those shown
 with it need it, unless they're outermost. A join may quote words too, as in `[join "with" A B]`,
 and an indicator may be in pieces, as in `[insert "put" "in" A into B]`.
+
+A homophone needs an entry of its own kind:
+
+    homophone: "read" = RED, REED
+
+    clue: Read aloud with cap for porter (6)
+    answer: REDCAP
+    definition: "porter"
+    link: "for"
+    workings: [join "with" [homophone "aloud" [literal "Read"] = RED] [literal "cap"]]
+
+That entry pairs the letters READ with RED, and with REED. Unlike other entries, a pair works in both
+directions. Pairs don't chain, so it doesn't pair RED with REED.
 
 Whether a definition or an indicator is fair is still for the group to argue about.
 

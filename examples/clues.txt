@@ -40,3 +40,9 @@ clue: Heart of stone, extremely wistful bird (3)
 answer: OWL
 definition: "bird"
 workings: [join [middle "Heart of" [literal "stone"]] [outer "extremely" [literal "wistful"]]]
+
+clue: Read aloud with cap for porter (6)
+answer: REDCAP
+definition: "porter"
+link: "for"
+workings: [join "with" [homophone "aloud" [literal "Read"] = RED] [literal "cap"]]

@@ -10,3 +10,5 @@ abbreviation: "right" = R, RT
 abbreviation: "time" = T
 abbreviation: "old" = O
 abbreviation: "seconds" = S
+
+homophone: "read" = RED, REED

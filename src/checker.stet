@@ -11,7 +11,7 @@ import ./rules {
   has_right_length, is_in_clue, is_solution, is_sound, is_sourced, makes_answer, may_take,
   quotations, quoted_words,
 }
-import ./solver { Stuck, Worked, fills_in, states_enough }
+import ./solver { Stuck, Worked, all_paired, fills_in, states_enough }
 import ./word_list { WordList }
 import ./workings { Step, steps_in }
 
@@ -63,9 +63,10 @@ pub fn check(clue: Clue, word_list: WordList) -> Findings {
     result.worked is some(worked) and is_solution(worked, clue, word_list)
   }
 
-  // The letters are only faulted if there's no way at all to make the answer.
+  // The letters are only faulted if there's no way at all to make the answer, with the list's
+  // homophones.
   claim if result.faults.any(fault => fault is :stuck(:dead_end(_) | :other_answer(_))) {
-    every way: Worked { not makes_answer(way, clue) }
+    every way: Worked { not (makes_answer(way, clue) and all_paired(way, word_list)) }
   }
 
   // The length is faulted just if the clue gives one that isn't the answer's.
@@ -100,7 +101,7 @@ pub fn check(clue: Clue, word_list: WordList) -> Findings {
 
   faults += misquotations(clue).map(quote => Fault.misquoted(quote))
   faults += unsupported_sources(clue, word_list).map(source => Fault.unsupported(source))
-  worked = solver.solve(clue.workings, clue.answer) catch stuck {
+  worked = solver.solve(clue.workings, clue.answer, word_list) catch stuck {
     faults.push(:stuck(stuck))
     none
   }

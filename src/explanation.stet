@@ -39,6 +39,7 @@ fn method(step: Worked) -> Text {
     :behead => "{words[0]} without its first letter"
     :curtail => "{words[0]} without its last letter"
     :hidden => "hidden in {show_hidden(inputs[0], step.letters)}"
+    :homophone => "sounds like {words[0]}"
     :first | :last | :odd | :even | :middle | :outer => {
       noun = if step.letters.size == 1 { "letter" } else { "letters" }
       "{step.operation.name} {noun} of {words.join(", ")}"

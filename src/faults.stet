@@ -48,6 +48,8 @@ fn describe_dead_end(dead_end: DeadEnd) -> Text {
     (:anagram, some(wanted)) => bad_anagram(dead_end.tried[0][0], wanted)
     (:hidden, some(wanted)) =>
       "can't find {spell(wanted)}, in one piece, in {options(dead_end, 0)}."
+    (:homophone, some(wanted)) =>
+      "has no entry that pairs {spell(wanted)} with {options(dead_end, 0)}."
     (_, some(wanted)) if not possible.is_empty() =>
       "can make {alternatives(possible)}, but not {spell(wanted)}.{end_remark(dead_end, wanted)}"
     (:insert, _) => "needs a container of two letters or more, and has {options(dead_end, 1)}."

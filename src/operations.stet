@@ -17,6 +17,7 @@ pub table Operation | is_free: Bool | noun: Str {
   hidden            | true          | "hidden word"
   first             | false         | "choice of first letters"
   last              | false         | "choice of last letters"
+  homophone         | true          | "homophone"
   odd               | false         | "choice of odd letters"
   even              | false         | "choice of even letters"
   middle            | false         | "choice of middle letters"
@@ -34,7 +35,8 @@ pub table fewest_to_choose_from(operation: Operation) -> Int? {
 }
 
 // The rules of wordplay: whether an operation can turn `inputs` into `made`. A source has no
-// inputs, and its letters are checked against the clue or the word list instead.
+// inputs, and its letters are checked against the clue or the word list instead. Only the word list
+// can say what a homophone's input sounds like, so the solver checks that.
 pub spec fn follows(operation: Operation, inputs: [Letters], made: [Char]) -> Bool {
   made.size > 0 and match operation {
     :literal | :synonym | :abbreviation => inputs.size == 0
@@ -48,6 +50,7 @@ pub spec fn follows(operation: Operation, inputs: [Letters], made: [Char]) -> Bo
     :hidden => inputs is [text] and has_run(text, made)
     :first => made.size == inputs.size and every at, word in inputs { word.first() == made[at] }
     :last => made.size == inputs.size and every at, word in inputs { word.last() == made[at] }
+    :homophone => inputs.size == 1
     :odd => inputs is [word] and word.size >= 2 and is_every_other(word, made)
     :even => inputs is [word] and word.size >= 2 and is_every_other(word[1..], made)
     :middle => inputs is [word] and word.size >= 3 and is_middle(word, made)
@@ -141,6 +144,7 @@ fn candidates(operation: Operation, inputs: [Letters], wanted: Letters?) -> List
     (:hidden, [text], some(made)) if find_run(text, made) is not none => [made]
     (:first, _, _) if not inputs.has([]) => [inputs.map(word => word[0])]
     (:last, _, _) if not inputs.has([]) => [inputs.map(word => word[word.size - 1])]
+    (:homophone, [_], some(made)) => [made]
     (:odd, [word], _) => [List.filled_by((word.size + 1) / 2, at => word[2 * at])]
     (:even, [word], _) => [List.filled_by(word.size / 2, at => word[2 * at + 1])]
     (:middle, [word], _) => [copy word[(word.size - 1) / 2..word.size / 2 + 1]]

@@ -1,7 +1,7 @@
 // Reads the group's files, which hold clues with their workings, and entries for the word list.
 import scan { Scanner }
 import unicode
-import ./letters { Letters }
+import ./letters { Letters, letters_of }
 import ./operations { Operation }
 import ./phrases { Phrase }
 import ./word_list { WordList }
@@ -58,12 +58,13 @@ fn read_label(edit input: Scanner) -> Label {
     if name == "clue" { return :clue }
     if name == "synonym" { return :entry(:synonym) }
     if name == "abbreviation" { return :entry(:abbreviation) }
+    if name == "homophone" { return :entry(:homophone) }
     if Detail.from_name(name) is some(detail) { return :detail(detail) }
   }
 
   fail input.error_at(
     start,
-    "expected clue:, answer:, definition:, link:, workings:, synonym: or abbreviation:",
+    "expected clue:, answer:, definition:, link:, workings:, synonym:, abbreviation: or homophone:",
   )
 }
 
@@ -73,7 +74,14 @@ fn read_entry(edit input: Scanner, kind: Operation, edit word_list: WordList) {
   input.expect_token("=")
   loop {
     letters = read_letters(edit input, ascii_set(",:\"=#\n"))
-    for phrase in phrases { word_list.add(kind, phrase, letters) }
+    for phrase in phrases {
+      if kind == :homophone {
+        word_list.add_homophones(letters_of(phrase.text), letters)
+      } else {
+        word_list.add(kind, phrase, letters)
+      }
+    }
+
     if not input.eat(",") { return }
   }
 }

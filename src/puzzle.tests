@@ -43,6 +43,16 @@ test "entries add up, and each kind has its own list" {
   expect list.lookup(:synonym, Phrase(each("about", "star", "big"))).is_empty()
 }
 
+test "a homophone entry pairs each quotation's letters with each spelling, and no more" {
+  list = read(`Homophone: "Read" "re-ëd, s" = red, REID`).word_list
+  spellings = ["READ", "REEDS", "RED", "REID"]
+  (one, other) = (each(0..4), each(0..4))
+  expect list.sound_alike(letters_of(spellings[one]), letters_of(spellings[other]))
+    == ((one < 2) != (other < 2))
+  expect list.lookup(each(Operation.synonym, Operation.abbreviation), Phrase("Read")).is_empty()
+  expect not read(sample).word_list.sound_alike(letters_of("about"), letters_of("C"))
+}
+
 test "a length is taken off the end of a clue" {
   expect split_length(each("Pudding (8)", "Pudding (3, 5)", "Pudding (3-5)")) == ("Pudding ", 8)
   expect split_length("Pudding (cold) (3–2,3)") == ("Pudding (cold) ", 8)

@@ -252,3 +252,13 @@ test "every entry that the workings use has to be on the list" (seed: u32) {
     expect lines.last() == "The answer doesn't follow from these workings."
   }
 }
+
+test "no other kind of entry will do for a homophone" (seed: u32) {
+  sample = sample_from(seed)
+  if sample.homophones.is_empty() { return }
+  for label in ["synonym:", "abbreviation:"] {
+    lines = printed(sample.file().replace("homophone:", label), :explanation)
+    expect lines.count(line => line.contains("has no entry that pairs")) == 1
+    expect lines.last() == "The answer doesn't follow from these workings."
+  }
+}

@@ -5,7 +5,7 @@ import ./letters { Letters, letters_of }
 import ./operations { Operation }
 import ./phrases { Phrase, keys_in }
 import ./puzzle { Clue }
-import ./solver { Worked, fills_in }
+import ./solver { Worked, all_paired, fills_in }
 import ./word_list { WordList }
 import ./workings { steps_in }
 
@@ -66,7 +66,7 @@ pub spec fn makes_answer(worked: Worked, clue: Clue) -> Bool {
 }
 
 pub spec fn is_solution(worked: Worked, clue: Clue, word_list: WordList) -> Bool {
-  makes_answer(worked, clue) and is_sourced(worked, word_list)
+  makes_answer(worked, clue) and is_sourced(worked, word_list) and all_paired(worked, word_list)
 }
 
 // Whether the workings are right, apart from how often they use each of the clue's words.

@@ -8,7 +8,8 @@ pub data Sample {
   workings: Text,
   answer: Text,
   quotes: List<Text>,
-  entries: List<Text> = [],  // the lines of the word list that it needs
+  entries: List<Text> = [],     // the lines of the word list that it needs
+  homophones: List<Text> = [],  // more of those lines, which may repeat a pair
 }
 
 pub fn sample_from(seed: u32) -> Sample {
@@ -21,7 +22,7 @@ pub fn sample_from(seed: u32) -> Sample {
 
 pub fn Sample.file(self) -> Text {
   """
-    {@entries.join("\n")}
+    {(@entries + @homophones).join("\n")}
     clue: {@quotes.join(" ")} ({@answer.size})
     answer: {@answer}
     definition: "meaning"
@@ -39,7 +40,7 @@ fn any_step(edit rng: Rng, word: Str, depth: Int) -> Sample {
   size = letters.size
   at = rng.below(size)
   rotated = letters[at..] + letters[..at]
-  match rng.below(13) {
+  match rng.below(14) {
     0 => around("reverse", word, part, letters.bytes.reversed().utf8_lossy())
     1 if rotated != letters => stating(around("anagram", word, part, rotated))
     2 => stating(around("hidden", word, part, letters[at / 2..at + 1]))
@@ -55,6 +56,7 @@ fn any_step(edit rng: Rng, word: Str, depth: Int) -> Sample {
     8 if size > 1 => around("even", word, part, every_other(letters[1..]))
     9 if size > 2 => around("middle", word, part, middle_of(letters))
     10 if size > 2 => around("outer", word, part, letters[..1] + letters[size - 1..])
+    11 => homophone(word, part, letters[at..] + "Z")
     else => {
       other = any_step(edit rng, "{word}2", depth - 1)
       if at == 0 {
@@ -69,6 +71,12 @@ fn any_step(edit rng: Rng, word: Str, depth: Int) -> Sample {
       )
     }
   }
+}
+
+fn homophone(word: Str, part: Sample, made: Str) -> Sample {
+  var step = stating(around("homophone", word, part, made))
+  step.homophones.push("homophone: \"{made}\" = {part.answer}")
+  step
 }
 
 fn every_other(letters: Str) -> Text {
@@ -118,5 +126,6 @@ fn pair(first: Sample, keyword: Str, second: Sample) -> Sample {
     answer: "",
     quotes: first.quotes + second.quotes,
     entries: first.entries + second.entries,
+    homophones: first.homophones + second.homophones,
   }
 }

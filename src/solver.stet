@@ -5,6 +5,7 @@ import ./effort { effort, letters_into, product, tries }
 import ./letters { Letters }
 import ./operations { Operation, adds_no_letters, follows, letter_count, most_results, results }
 import ./phrases { Phrase }
+import ./word_list { WordList }
 import ./workings { Step, steps_in }
 
 // A step, with the letters that it makes. Parts are shared between the ways that are being tried.
@@ -32,10 +33,27 @@ pub spec fn allows(wanted: Letters?, letters: Letters) -> Bool {
   wanted is none or wanted == letters
 }
 
+// Whether the list pairs what a step makes with its input, if it's a homophone.
+pub spec fn is_paired(
+  operation: Operation,
+  inputs: [Letters],
+  made: Letters,
+  word_list: WordList,
+) -> Bool {
+  operation != :homophone or inputs is [heard] and word_list.pairs(heard, made)
+}
+
+// Whether the list pairs the very spellings in every homophone, at any depth.
+pub spec fn all_paired(worked: Worked, word_list: WordList) -> Bool {
+  is_paired(worked.operation, inputs_from(worked.parts), worked.letters, word_list)
+    and every part in worked.parts { all_paired(part.value, word_list) }
+}
+
 // Whether each step inside this one states its letters, if they're the writer's choice.
 pub spec fn states_enough(step: Step) -> Bool {
   every part in step.parts {
-    is_chosen = part.operation is :literal | :synonym | :abbreviation | :anagram | :hidden
+    is_chosen =
+      part.operation is :literal | :synonym | :abbreviation | :anagram | :hidden | :homophone
     (part.stated is not none or not is_chosen) and states_enough(part)
   }
 }
@@ -82,14 +100,17 @@ pub data DeadEnd { step: Step, wanted: Letters?, tried: List<List<Letters>> }
 // and asks. A real clue needs a few thousand.
 const letter_budget = 10_000_000
 
-pub fn solve(workings: Step, answer: Letters) -> Worked {
+pub fn solve(workings: Step, answer: Letters, word_list: WordList) -> Worked {
   claim if succeeds { fills_in(result, workings) and result.letters == answer }
+  claim if succeeds { all_paired(result, word_list) }
   claim if succeeds { states_enough(workings) }
 
   // Workings are only called wrong if there's no way at all to fill them in.
   claim if fails Stuck.dead_end(_) or fails Stuck.other_answer(_) {
     every worked: Worked {
-      not (fills_in(worked, workings) and worked.letters == answer)
+      not (fills_in(worked, workings)
+        and all_paired(worked, word_list)
+        and worked.letters == answer)
     }
   }
 
@@ -99,7 +120,7 @@ pub fn solve(workings: Step, answer: Letters) -> Worked {
 
   wanted = workings.stated else answer
   var budget = letter_budget
-  found = find_ways(workings, wanted, edit budget)
+  found = find_ways(workings, wanted, word_list, edit budget)
   if wanted != answer { fail Stuck.other_answer(wanted) }
   if found.doubt is some(doubt) { fail doubt }
   found.ways[0].value
@@ -115,15 +136,29 @@ spec fn offers(ways: [Frozen<Worked>], letters: Letters) -> Bool {
   any way in ways { way.letters == letters }
 }
 
+spec fn is_way(worked: Worked, step: Step, wanted: Letters?, word_list: WordList) -> Bool {
+  fills_in(worked, step) and all_paired(worked, word_list) and allows(wanted, worked.letters)
+}
+
 // Whether `ways` have all the letters that any way to fill in the step could make.
-spec fn misses_nothing(ways: [Frozen<Worked>], step: Step, wanted: Letters?) -> Bool {
+spec fn misses_nothing(
+  ways: [Frozen<Worked>],
+  step: Step,
+  wanted: Letters?,
+  word_list: WordList,
+) -> Bool {
   every other: Worked {
-    if fills_in(other, step) and allows(wanted, other.letters) { offers(ways, other.letters) }
+    if is_way(other, step, wanted, word_list) { offers(ways, other.letters) }
   }
 }
 
-spec fn all_fill_in(ways: [Frozen<Worked>], step: Step, wanted: Letters?) -> Bool {
-  ways.size > 0 and every way in ways { fills_in(way.value, step) and allows(wanted, way.letters) }
+spec fn all_fill_in(
+  ways: [Frozen<Worked>],
+  step: Step,
+  wanted: Letters?,
+  word_list: WordList,
+) -> Bool {
+  ways.size > 0 and every way in ways { is_way(way.value, step, wanted, word_list) }
 }
 
 // `doubt` is about the first step, in this one or below it, whose letters couldn't be worked out.
@@ -133,16 +168,14 @@ data Found { ways: Ways, doubt: Stuck? }
 // Returns one way for each run of letters that the step can make. All of them are kept, because
 // it may be a later step that shows where an insertion or a deletion had to be. A doubt doesn't end
 // the search, since another step may be plainly wrong.
-fn find_ways(step: Step, wanted: Letters?, edit budget: Int) -> Found {
+fn find_ways(step: Step, wanted: Letters?, word_list: WordList, edit budget: Int) -> Found {
   proved require step.stated is none or step.stated == wanted
   claim if succeeds {
-    result.ways.is_empty() or misses_nothing(result.ways, step, wanted)
+    result.ways.is_empty() or misses_nothing(result.ways, step, wanted, word_list)
   }
 
   claim if fails Stuck.dead_end(_) {
-    every other: Worked {
-      not fills_in(other, step) or not allows(wanted, other.letters)
-    }
+    every other: Worked { not is_way(other, step, wanted, word_list) }
   }
 
   claim if fails { fails Stuck.dead_end(_) }
@@ -156,7 +189,7 @@ fn find_ways(step: Step, wanted: Letters?, edit budget: Int) -> Found {
   }
 
   claim if succeeds and result.doubt is none {
-    all_fill_in(result.ways, step, wanted)
+    all_fill_in(result.ways, step, wanted, word_list)
       and budget >= old budget - effort(step)
       and result.ways.size <= if wanted is none { tries(step) } else { 1 }
   }
@@ -166,7 +199,7 @@ fn find_ways(step: Step, wanted: Letters?, edit budget: Int) -> Found {
     invariant choices.size == at
     invariant every done in 0..at {
       choices[done].is_empty()
-        or misses_nothing(choices[done], step.parts[done], step.parts[done].stated)
+        or misses_nothing(choices[done], step.parts[done], step.parts[done].stated, word_list)
     }
 
     invariant match doubt {
@@ -184,12 +217,12 @@ fn find_ways(step: Step, wanted: Letters?, edit budget: Int) -> Found {
 
     invariant if doubt is none {
       every done in 0..at {
-        all_fill_in(choices[done], step.parts[done], step.parts[done].stated)
+        all_fill_in(choices[done], step.parts[done], step.parts[done].stated, word_list)
           and choices[done].size <= most_ways(step.parts[done])
       }
     }
 
-    inner = find_ways(part, part.stated, edit budget)
+    inner = find_ways(part, part.stated, word_list, edit budget)
     choices.push(inner.ways)
     if doubt is none { doubt = inner.doubt }
   }
@@ -215,7 +248,7 @@ fn find_ways(step: Step, wanted: Letters?, edit budget: Int) -> Found {
   }
 
   tried = combinations(choices)
-  ways = apply_to_each(step, wanted, tried)
+  ways = apply_to_each(step, wanted, tried, word_list)
   if ways.is_empty() {
     fail Stuck.dead_end(DeadEnd { step, wanted, tried: tried.map(parts => letters_of_each(parts)) })
   }
@@ -237,7 +270,7 @@ spec fn parts_fill_in(parts: [Frozen<Worked>], step: Step) -> Bool {
   parts.size == step.parts.size and every at, part in step.parts { fills_in(parts[at].value, part) }
 }
 
-fn apply_to_each(step: Step, wanted: Letters?, tried: [Parts]) -> Ways {
+fn apply_to_each(step: Step, wanted: Letters?, tried: [Parts], word_list: WordList) -> Ways {
   proved require step.stated is none or step.stated == wanted
   proved require wanted is not none or not step.operation.is_free
   spec is_certain = states_enough(step) and every parts in tried { parts_fill_in(parts, step) }
@@ -245,9 +278,15 @@ fn apply_to_each(step: Step, wanted: Letters?, tried: [Parts]) -> Ways {
     every way in result { fills_in(way.value, step) and allows(wanted, way.letters) }
   }
 
+  claim if tried.all(parts => parts.all(part => all_paired(part.value, word_list))) {
+    every way in result { all_paired(way.value, word_list) }
+  }
+
   claim every parts in tried {
     every made: Letters {
-      if follows(step.operation, inputs_from(parts), made) and allows(wanted, made) {
+      if follows(step.operation, inputs_from(parts), made)
+          and is_paired(step.operation, inputs_from(parts), made, word_list)
+          and allows(wanted, made) {
         offers(result, made)
       }
     }
@@ -267,6 +306,8 @@ fn apply_to_each(step: Step, wanted: Letters?, tried: [Parts]) -> Ways {
       parts_are_short(parts, step)
     }
 
+    if step.operation == :homophone and not sounds_like(parts, wanted, word_list) { continue }
+
     for letters in results(step.operation, letters_of_each(parts), wanted) {
       if seen.add(letters) {
         found.push(Frozen.of(Worked {
@@ -280,6 +321,10 @@ fn apply_to_each(step: Step, wanted: Letters?, tried: [Parts]) -> Ways {
   }
 
   found
+}
+
+fn sounds_like(parts: [Frozen<Worked>], wanted: Letters?, word_list: WordList) -> Bool {
+  parts is [heard] and wanted is some(made) and word_list.sound_alike(heard.letters, made)
 }
 
 // Returns an upper estimate, or none if that doesn't fit in an Int. All the ways of one part have

@@ -2,11 +2,27 @@ import scan
 import ./faults
 import ./letters { letters_of, spell }
 
+// The only homophones in these tests. Some would chain, and AABB is made by an insertion.
+const homophones: List<(Text, Text)> = [
+  ("AB", "BBA"),
+  ("ABA", "AB"),
+  ("A", "B"),
+  ("B", "AB"),
+  ("AB", "AABB"),
+  ("BBA", "ABABA"),
+]
+
+fn homophone_list() -> WordList {
+  var list = WordList()
+  for (one, other) in homophones { list.add_homophones(letters_of(one), letters_of(other)) }
+  list
+}
+
 // Returns the letters of each step, innermost first, or else where the solver got stuck.
 fn solved(text: Str, answer: Str) -> Text {
   var input = scan.new(text)
   step = workings.read_step(edit input)
-  worked = solve(step, letters_of(answer)) catch stuck {
+  worked = solve(step, letters_of(answer), homophone_list()) catch stuck {
     return match stuck {
       :dead_end(dead_end) => "dead end at {dead_end.step.operation.name}"
       :other_answer(letters) => "makes {spell(letters)}"
@@ -83,6 +99,7 @@ type Move =
   | curtail
   | anagram
   | choose(Choice)
+  | homophone(Piece)
 
 type Moves = List<Move> where it.size <= 8
 data Model { workings: Text, makes: Set<Text> }
@@ -137,6 +154,14 @@ fn anagram_model(part: Model) -> Model {
   Model { workings: "[anagram \"x\" {part.workings} = {made}]", makes: Set.of(makes) }
 }
 
+fn homophone_model(part: Model, made: Str) -> Model {
+  is_listed = homophones.any(
+    ((one, other)) => one == made and part.makes.has(other) or other == made and part.makes.has(one)
+  )
+  makes: List<Text> = if is_listed { [made] } else { [] }
+  Model { workings: "[homophone \"x\" {part.workings} = {made}]", makes: Set.of(makes) }
+}
+
 // `change` says what the step can make by cutting the second part into `left` and `right`.
 fn binary_model(
   name: Str,
@@ -183,6 +208,7 @@ fn apply(move: Move, below: Model, top: Model) -> Model {
     :behead => unary_model("behead", top, word => word[1..])
     :curtail => unary_model("curtail", top, word => word[..word.size - 1])
     :anagram => anagram_model(top)
+    :homophone(piece) => homophone_model(top, piece.text)
     :choose(choice) => unary_model(choice.name, top, word => chosen_letters(choice, word))
     :join => binary_model("join", "", below, top, (one, left, right) => "{one}{left}{right}")
     :insert => binary_model(
@@ -228,7 +254,7 @@ test "an anagram needs some way of making its part that it changes, at any depth
       answer = letters_of(if is_inner { made[..1] } else { made })
       fodder = fodder_for(made, part)
 
-      worked = solve(step, answer) catch stuck {
+      worked = solve(step, answer, homophone_list()) catch stuck {
         expect fodder.is_empty()
         fault = faults.describe(:stuck(stuck), answer)
         if part.makes.has(made) {
@@ -246,13 +272,33 @@ test "an anagram needs some way of making its part that it changes, at any depth
   }
 }
 
+test "a homophone shows the way of making its part that the list pairs, at any depth" {
+  part = `[insert "in" [literal "ba"] into [literal "aba"]]`
+  expect solved("[homophone \"x\" {part}]", "BBA") == "BA ABA ABABA BBA"
+
+  // This makes BAA before it makes ABA.
+  later = `[delete "no" [literal "a"] from [literal "abaa"]]`
+  expect solved("[homophone \"x\" {later}]", "AB") == "A ABAA ABA AB"
+  expect solved("[reverse \"up\" [homophone \"x\" {later} = AB]]", "BA") == "A ABAA ABA AB BA"
+  expect solved("[homophone \"x\" {later}]", each("BBA", "ABA")) == "dead end at homophone"
+}
+
+test "a homophone needs some way of making its part that the list pairs" (moves: Moves) {
+  part = model_of(moves)
+  for piece in Piece.all {
+    model = homophone_model(part, piece.text)
+    expect solved(model.workings, piece.text).starts_with("dead end") == model.makes.is_empty()
+  }
+}
+
 // The kinds of step whose letters can't be worked out.
-type Unknown = synonym | anagram | hidden | too_many_ways
+type Unknown = synonym | anagram | hidden | homophone | too_many_ways
 
 table unknown_step(unknown: Unknown) -> Text {
   :synonym       => `[synonym "x"]`
   :anagram       => `[anagram "x" [literal "ab"]]`
   :hidden        => `[hidden "x" [literal "ab"]]`
+  :homophone     => `[homophone "x" [literal "ab"]]`
   :too_many_ways => "[join {`[insert "x" [literal "x"] into [literal "abcde"]]`.repeat(12)}]"
 }
 

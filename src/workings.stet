@@ -68,7 +68,7 @@ fn read_parts(edit input: Scanner, operation: Operation) -> List<Step> {
   match operation {
     :literal | :synonym | :abbreviation => []
     :anagram | :reverse | :behead | :curtail | :hidden => [read_step(edit input)]
-    :odd | :even | :middle | :outer => [read_step(edit input)]
+    :homophone | :odd | :even | :middle | :outer => [read_step(edit input)]
     :insert => read_pair(edit input, "into")
     :delete => read_pair(edit input, "from")
     :join => read_at_least(edit input, 2)
