@@ -91,6 +91,18 @@ directions. Pairs don't chain, so it doesn't pair RED with REED.
 
 Whether a definition or an indicator is fair is still for the group to argue about.
 
+## Kinds of clue
+
+A clue may have one `kind:` line, anywhere among its details, in upper or lower case.
+
+    clue: Terribly angered! (7)
+    answer: ENRAGED
+    kind: all-in-one
+    workings: [anagram "Terribly" [literal "angered"]]
+
+An all-in-one clue has no `definition:` line. The whole clue is the definition, which uses up no
+words, so the steps and any links have to use each word exactly once.
+
 ## What's proved
 These hold for the steps, words and entries as they were read from the files. Workings are *sound*
 (src/rules.stet) if any length that's given is the answer's, every quotation is in the clue, and

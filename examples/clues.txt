@@ -46,3 +46,8 @@ answer: REDCAP
 definition: "porter"
 link: "for"
 workings: [join "with" [homophone "aloud" [literal "Read"] = RED] [literal "cap"]]
+
+clue: Terribly angered! (7)
+answer: ENRAGED
+kind: all-in-one
+workings: [anagram "Terribly" [literal "angered"]]

@@ -8,7 +8,8 @@ import ./solver { Worked }
 import ./wording { quoted }
 
 pub fn explain(clue: Clue, findings: Findings) -> List<Text> {
-  var lines: List<Text> = ["Answer: {spell(clue.answer)}", "Definition: {quoted(clue.definitions)}"]
+  definition = if clue.kind == :all_in_one { "the whole clue" } else { quoted(clue.definitions) }
+  var lines: List<Text> = ["Answer: {spell(clue.answer)}", "Definition: {definition}"]
   if not clue.links.is_empty() { lines.push("Link words: {quoted(clue.links)}") }
   if findings.worked is some(worked) {
     lines.push("Wordplay:")

@@ -3,12 +3,14 @@ import ./coverage { first_place, says }
 import ./letters { Letters, find_run, has_run, spell }
 import ./operations { Operation }
 import ./phrases { Phrase, keys_in }
+import ./puzzle { Clue }
 import ./rules { is_verbatim }
 import ./solver { Worked, has_quote }
 import ./wording { quoted, series }
 
 pub type Hint =
   | definition(List<Phrase>)
+  | whole_clue                // It's the definition, and the wordplay too.
   | devices(List<Operation>)  // the kinds of wordplay, without saying where they are
   | indicator(List<Phrase>, Operation)
   | source(List<Phrase>, Operation, Int)  // with the number of letters that it gives
@@ -19,7 +21,7 @@ pub type Hint =
 // that it quotes may well contain it, as "start" does STAR.
 pub spec fn keeps_back(hint: Hint, answer: [Char]) -> Bool {
   match hint {
-    :definition(_) | :devices(_) | :indicator(_, _) | :source(_, _, _) => true
+    :definition(_) | :whole_clue | :devices(_) | :indicator(_, _) | :source(_, _, _) => true
     :piece(_, letters) => not has_run(letters, answer)
     :pattern(squares) => squares.size == answer.size and squares.has(none)
   }
@@ -29,52 +31,57 @@ pub spec fn quoted_by(hint: Hint) -> [Phrase] {
   match hint {
     :definition(quotes) | :indicator(quotes, _) | :source(quotes, _, _) | :piece(quotes, _) =>
       quotes
-    :devices(_) | :pattern(_) => []
+    :whole_clue | :devices(_) | :pattern(_) => []
   }
 }
 
 // Whether a hint quotes nothing but the clue's own text for the definitions and what the steps
 // quote, and any pattern has a square for each letter.
-pub spec fn is_about(hint: Hint, clue: Phrase, definitions: [Phrase], worked: Worked) -> Bool {
+pub spec fn is_about(hint: Hint, clue: Clue, worked: Worked) -> Bool {
   if hint is :pattern(squares) { return squares.size == worked.letters.size }
   every quote in quoted_by(hint) {
-    is_verbatim(quote, clue) and any written: Phrase {
-      (definitions.has(written) or has_quote(worked, written))
+    is_verbatim(quote, clue.phrase) and any written: Phrase {
+      (clue.definitions.has(written) or has_quote(worked, written))
         and keys_in(written) == keys_in(quote)
     }
   }
 }
 
 // Whether the clue has the words of the definitions, and all those that the steps quote.
-pub spec fn says_all(clue: Phrase, definitions: [Phrase], worked: Worked) -> Bool {
+pub spec fn says_all(clue: Clue, worked: Worked) -> Bool {
   every quote: Phrase {
-    if definitions.has(quote) or has_quote(worked, quote) { says(keys_in(clue), keys_in(quote)) }
+    if clue.definitions.has(quote) or has_quote(worked, quote) {
+      says(keys_in(clue.phrase), keys_in(quote))
+    }
   }
 }
 
-pub fn hints(clue: Phrase, definitions: [Phrase], worked: Worked) -> List<Hint> {
-  proved require says_all(clue, definitions, worked)
+pub fn hints(clue: Clue, worked: Worked) -> List<Hint> {
+  proved require says_all(clue, worked)
   claim every hint in result { keeps_back(hint, worked.letters) }
-  claim every hint in result { is_about(hint, clue, definitions, worked) }
+  claim every hint in result { is_about(hint, clue, worked) }
 
-  all_hints(clue, definitions, worked).filter(hint => not gives_away(hint, worked.letters))
+  all_hints(clue, worked).filter(hint => not gives_away(hint, worked.letters))
 }
 
 // A piece such as STAR would spell out the answer TAR, even though it isn't the last step.
 fn gives_away(hint: Hint, answer: [Char]) -> Bool {
   match hint {
-    :definition(_) | :devices(_) | :indicator(_, _) | :source(_, _, _) => false
+    :definition(_) | :whole_clue | :devices(_) | :indicator(_, _) | :source(_, _, _) => false
     :piece(_, letters) => find_run(letters, answer) is not none
     :pattern(squares) => squares.all(square => square is not none)
   }
 }
 
-fn all_hints(clue: Phrase, definitions: [Phrase], worked: Worked) -> List<Hint> {
-  proved require says_all(clue, definitions, worked)
-  claim every hint in result { is_about(hint, clue, definitions, worked) }
+fn all_hints(clue: Clue, worked: Worked) -> List<Hint> {
+  proved require says_all(clue, worked)
+  claim every hint in result { is_about(hint, clue, worked) }
 
   steps = worked.in_order()
-  var found: List<Hint> = [:definition(as_in_clue(definitions, clue))]
+  var found: List<Hint> = match clue.kind {
+    :ordinary => [:definition(as_in_clue(clue.definitions, clue.phrase))]
+    :all_in_one => [:whole_clue]
+  }
 
   // These are in a fixed order, so that they don't show how the steps nest.
   devices = Operation.all.filter(
@@ -84,22 +91,22 @@ fn all_hints(clue: Phrase, definitions: [Phrase], worked: Worked) -> List<Hint> 
 
   for step in reverse steps {
     if not step.operation.is_source() and not step.quotes.is_empty() {
-      found.push(:indicator(as_in_clue(step.quotes, clue), step.operation))
+      found.push(:indicator(as_in_clue(step.quotes, clue.phrase), step.operation))
     }
   }
 
   for step in steps {
-    invariant every hint in found { is_about(hint, clue, definitions, worked) }
+    invariant every hint in found { is_about(hint, clue, worked) }
 
     if step.operation.is_source() {
-      found.push(:source(as_in_clue(step.quotes, clue), step.operation, step.letters.size))
+      found.push(:source(as_in_clue(step.quotes, clue.phrase), step.operation, step.letters.size))
     }
   }
 
   found.push(pattern(worked.letters, at => at == 0))
   for step in steps {
     if step.operation != :literal {
-      found.push(:piece(as_in_clue(step.quotes, clue), step.letters))
+      found.push(:piece(as_in_clue(step.quotes, clue.phrase), step.letters))
     }
   }
 
@@ -130,6 +137,7 @@ fn pattern(answer: [Char], is_shown: fn(Int) -> Bool) -> Hint {
 pub fn describe(hint: Hint) -> Text {
   match hint {
     :definition(quotes) => "Look for the definition in {quoted(quotes)}."
+    :whole_clue => "The whole clue is the definition, and the wordplay too."
     :devices(devices) => "The wordplay has {series(devices.map(with_article), "and")}."
     :indicator(quotes, operation) => "There's {with_article(operation)} at {quoted(quotes)}."
     :source(quotes, :literal, _) => "Use the letters of {quoted(quotes)}."

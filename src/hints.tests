@@ -3,7 +3,7 @@ import ./helpers { carpet, checked }
 fn hints_for(text: Str) -> Text {
   (clue, findings) = checked(text)
   worked = findings.worked else panic("the workings make the answer")
-  hints(clue.phrase, clue.definitions, worked).map(describe).join("\n")
+  hints(clue, worked).map(describe).join("\n")
 }
 
 // Gives the hints for some workings, in a clue that has all the words that they quote.

@@ -14,14 +14,22 @@ pub data Clue {
   phrase: Phrase,  // the clue without its length
   length: Int?,
   answer: Letters,
+  kind: Kind,
   definitions: List<Phrase>,
   links: List<Phrase>,  // words that only connect the definition to the wordplay
   workings: Step,
 }
+  where match kind {
+    :ordinary => definitions.size >= 1
+    :all_in_one => definitions.is_empty()
+  }
+
+// A clue is ordinary if it has no kind: line.
+pub type Kind = ordinary | all_in_one
 
 // What each line begins with, before a colon.
 type Label = clue | detail(Detail) | entry(Operation)
-type Detail = answer | definition | link | workings
+type Detail = answer | kind | definition | link | workings
 
 // Adds a file's clues and entries to those that were read before.
 pub fn Puzzle.read(edit self, text: Str) {
@@ -64,7 +72,7 @@ fn read_label(edit input: Scanner) -> Label {
 
   fail input.error_at(
     start,
-    "expected clue:, answer:, definition:, link:, workings:, synonym:, abbreviation: or homophone:",
+    "expected clue:, answer:, kind:, definition:, link:, workings:, synonym:, abbreviation: or homophone:",
   )
 }
 
@@ -92,21 +100,35 @@ fn read_some_quotes(edit input: Scanner) -> List<Phrase> {
   quotes
 }
 
+fn read_kind(edit input: Scanner, start: Size) -> Kind {
+  name = input.eat_until_one_of(ascii_set("#\n")).lower_ascii()
+  match name.words().list() {
+    ["all-in-one"] => :all_in_one
+    else => fail input.error_at(start, "expected all-in-one after kind:")
+  }
+}
+
 // A clue whose details are still being read. `start` is where it begins in the file.
 type Draft {
   start: Size,
   line: Text,
   answer: Letters? = none,
+  kind: Kind? = none,
   definitions: List<Phrase> = [],
   links: List<Phrase> = [],
   workings: Step? = none,
+  // where each detail begins, since a later kind: line may rule it out
+  detail_starts: List<(Detail, Size)> = [],
 }
 
 fn Draft.read_detail(edit self, edit input: Scanner, detail: Detail, start: Size) {
+  @detail_starts.push((detail, start))
   match detail {
     :answer if @answer is none => @answer = read_letters(edit input, ascii_set(":#\n"))
+    :kind if @kind is none => @kind = read_kind(edit input, start)
     :workings if @workings is none => @workings = read_step(edit input)
-    :answer | :workings => fail input.error_at(start, "this clue already has its {detail.name}")
+    :answer | :kind | :workings =>
+      fail input.error_at(start, "this clue already has its {detail.name}")
     :definition => @definitions += read_some_quotes(edit input)
     :link => @links += read_some_quotes(edit input)
   }
@@ -117,12 +139,33 @@ fn Draft.finish(self, input: Scanner) -> Clue {
   phrase = Phrase(text)
   if phrase.words.is_empty() { fail input.error_at(@start, "this clue has no words") }
   answer = @answer else fail input.error_at(@start, "this clue has no answer: line")
-  if @definitions.is_empty() {
-    fail input.error_at(@start, "this clue has no definition: line")
-  }
-
+  kind = @kind else :ordinary
+  @check_definitions(input, kind)
   workings = @workings else fail input.error_at(@start, "this clue has no workings: line")
-  Clue { line: @line, phrase, length, answer, definitions: @definitions, links: @links, workings }
+  Clue {
+    line: @line,
+    phrase,
+    length,
+    answer,
+    kind,
+    definitions: @definitions,
+    links: @links,
+    workings,
+  }
+}
+
+fn Draft.check_definitions(self, input: Scanner, kind: Kind) {
+  match (kind, @start_of(:definition)) {
+    (:all_in_one, some(start)) =>
+      fail input.error_at(start, "kind: all-in-one doesn't allow a definition: line")
+    (:ordinary, none) => fail input.error_at(@start, "this clue has no definition: line")
+    else => {}
+  }
+}
+
+fn Draft.start_of(self, wanted: Detail) -> Size? {
+  (_, start) = try @detail_starts.first_where(((detail, _)) => detail == wanted)
+  start
 }
 
 // Takes a length such as (7), (4,3), (4 3) or (7, two words) off the end of a clue, and adds it up.

@@ -169,6 +169,42 @@ test "a mistake is reported where it is" {
   expect mistake(`synonym: "a" = B,`) == "1:18 expected some letters"
 }
 
+const all_in_one: List<Text> = [
+  "clue: Terribly angered!",
+  "answer: ENRAGED",
+  `workings: [anagram "Terribly" [literal "angered"]]`,
+]
+
+// Adds a line to a clue, so that it's line `number` of the file.
+fn with_line(lines: [Text], number: Int, line: Str) -> Text {
+  (lines[..number - 1] + ["{line}"] + lines[number - 1..]).join("\n")
+}
+
+test "a kind may be anywhere among the details, in any case" {
+  line = each("kind: all-in-one", "KIND:ALL-IN-ONE\r", "Kind: All-in-one  # or &lit")
+  expect read(with_line(all_in_one, each(2..=4), line)).clues[0].kind == :all_in_one
+}
+
+test "a kind belongs to just its own clue" {
+  text = "{with_line(all_in_one, 4, "kind: all-in-one")}\n{sample}"
+  expect read(text).clues.map(clue => clue.kind) == [:all_in_one, :ordinary]
+}
+
+test "an unknown kind, or a second one, is a mistake" {
+  name = each("", "ordinary", "all in one", "all_in_one", "all-in-one clue", "double")
+  expect mistake(with_line(all_in_one, 2, "kind: {name}")) == "2:1 expected all-in-one after kind:"
+  expect mistake(with_line(all_in_one, 2, "kind: all-in-one\nkind: all-in-one"))
+    == "3:1 this clue already has its kind"
+}
+
+test "an all-in-one clue has workings and no definition, before or after its kind" {
+  number = each(2..=5)
+  lines = all_in_one[..2] + ["kind: all-in-one"] + all_in_one[2..]
+  expect mistake(with_line(lines, number, `definition: "angered"`))
+    == "{number}:1 kind: all-in-one doesn't allow a definition: line"
+  expect mistake(lines[..3].join("\n")) == "1:1 this clue has no workings: line"
+}
+
 test "damaged text is read or refused, without a panic" (position: u16, new_character: Char?) {
   at = Int(position) % sample.size
   rest = if new_character is some(character) { "{character}{sample[at + 1..]}" } else { "" }

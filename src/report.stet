@@ -60,7 +60,7 @@ fn hint_lines(clue: Clue, findings: Findings, most: Int?) -> List<Text> {
     filling_in_adds_no_quote(worked, clue.workings, quote)
   }
 
-  series = hints.hints(clue.phrase, clue.definitions, worked)
+  series = hints.hints(clue, worked)
   var lines = List<Text>()
   for at, hint in series.first_items(most else series.size) {
     lines.push("Hint {at + 1} of {series.size}: {hints.describe(hint)}")

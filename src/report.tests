@@ -262,3 +262,29 @@ test "no other kind of entry will do for a homophone" (seed: u32) {
     expect lines.last() == "The answer doesn't follow from these workings."
   }
 }
+
+test "an all-in-one clue is reported like any other, apart from its definition" (
+  seed: u32,
+  damage: Damage?,
+  misuses_words: Bool,
+) {
+  var sample = sample_from(seed)
+  if misuses_words { sample.quotes.push("spare") }
+  var ordinary = damage.map(kind => damaged(sample, kind)) else sample.file()
+  if misuses_words { ordinary.add("\nlink: \"meaning\"") }
+  all_in_one = ordinary.replace("definition:", "kind: all-in-one\nlink:")
+
+  expect printed(all_in_one, :hints(none)) == printed(ordinary, :hints(none)).map(
+    line => line.replace(
+      `Look for the definition in "meaning".`,
+      "The whole clue is the definition, and the wordplay too.",
+    )
+  )
+
+  lines = printed(all_in_one, :explanation)
+  expect lines[1] == "Definition: the whole clue"
+  expect lines[3..]
+    == printed(ordinary, :explanation)[2..].filter(line => not line.starts_with("Link words:"))
+  expect lines.has(`Unused: "spare"`) == misuses_words
+  expect lines.has(`Used more than once: "meaning"`) == misuses_words
+}
