@@ -103,6 +103,26 @@ A clue may have one `kind:` line, anywhere among its details, in upper or lower 
 An all-in-one clue has no `definition:` line. The whole clue is the definition, which uses up no
 words, so the steps and any links have to use each word exactly once.
 
+    synonym: "not seeing" = BLIND
+    synonym: "window covering" = CURTAIN, BLIND
+
+    clue: Not seeing window covering (5)
+    answer: BLIND
+    kind: double definition
+    definition: "not seeing"
+    definition: "window covering"
+
+A double definition has two or more definition quotations, and no `workings:` line. The synonym list
+has to give the answer for every one.
+
+| Kind | The explanation says | The first hint is |
+|-|-|-|
+| `all-in-one` | `Definition: the whole clue` | `The whole clue is the definition, and the wordplay too.` |
+| `double definition` | `Wordplay: none, only definitions` | `There's no wordplay, only definitions.` |
+
+An unknown kind, a second `kind:`, a line that the kind doesn't allow, or a double definition with
+only one quotation is a mistake in syntax.
+
 ## What's proved
 These hold for the steps, words and entries as they were read from the files. Workings are *sound*
 (src/rules.stet) if any length that's given is the answer's, every quotation is in the clue, and

@@ -51,3 +51,9 @@ clue: Terribly angered! (7)
 answer: ENRAGED
 kind: all-in-one
 workings: [anagram "Terribly" [literal "angered"]]
+
+clue: Not seeing window covering (5)
+answer: BLIND
+kind: double definition
+definition: "not seeing"
+definition: "window covering"

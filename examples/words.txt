@@ -4,6 +4,8 @@ synonym: "celebrity" = STAR, NAME, IDOL
 synonym: "under pressure" = STRESSED
 synonym: "world" = PLANET, EARTH
 synonym: "boy" = LAD, SON
+synonym: "not seeing" = BLIND
+synonym: "window covering" = CURTAIN, BLIND
 
 abbreviation: "exercise" = PE, PT
 abbreviation: "right" = R, RT

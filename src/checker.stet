@@ -8,8 +8,8 @@ import ./operations { Operation }
 import ./phrases { Phrase, keys_in }
 import ./puzzle { Clue }
 import ./rules {
-  has_right_length, is_in_clue, is_solution, is_sound, is_sourced, makes_answer, may_take,
-  quotations, quoted_words,
+  all_define_answer, has_right_length, is_in_clue, is_solution, is_sound, is_sourced, makes_answer,
+  may_take, quotations, quoted_words,
 }
 import ./solver { Stuck, Worked, all_paired, fills_in, states_enough }
 import ./word_list { WordList }
@@ -27,7 +27,8 @@ pub type Fault =
   | unsupported(Unsupported)
   | stuck(Stuck)
 
-// A source whose letters aren't among those `allowed` by the clue or the word list.
+// A source, or one of a double definition's definitions, whose letters aren't among those `allowed`
+// by the clue or the word list.
 pub data Unsupported {
   operation: Operation,
   quote: Phrase,
@@ -37,12 +38,12 @@ pub data Unsupported {
 
 pub type Verdict = follows | words_misused | undecided | wrong
 
-// Whether findings that have no fault make this clue's answer, and quote only its words.
+// Whether findings that have no fault make this clue's answer, if it has workings, and quote only
+// its words.
 pub spec fn Findings.fit(self, clue: Clue) -> Bool {
   not @faults.is_empty()
-    or @worked is some(worked)
-      and makes_answer(worked, clue)
-      and every quote in quotations(clue) { is_in_clue(quote, clue) }
+    or (every quote in quotations(clue) { is_in_clue(quote, clue) })
+      and if @worked is some(worked) { makes_answer(worked, clue) } else { clue.workings is none }
 }
 
 // Each check is made whatever the others find, so that one fault doesn't hide another.
@@ -54,12 +55,13 @@ pub fn check(clue: Clue, word_list: WordList) -> Findings {
   // A clue gets a decision, unless a step keeps its letters back or there's too much to try. The
   // limit is the one in NOTES.md.
   claim if result.verdict() == :undecided {
-    not states_enough(clue.workings) or effort(clue.workings) > 10_000_000
+    clue.workings is some(workings)
+      and (not states_enough(workings) or effort(workings) > 10_000_000)
   }
 
   // If the verdict says that the letters work, the steps as written make the answer, from letters
   // that the clue or the word list gives.
-  claim if result.verdict() is :follows | :words_misused {
+  claim if result.verdict() is :follows | :words_misused and clue.kind != :double_definition {
     result.worked is some(worked) and is_solution(worked, clue, word_list)
   }
 
@@ -100,10 +102,15 @@ pub fn check(clue: Clue, word_list: WordList) -> Findings {
   }
 
   faults += misquotations(clue).map(quote => Fault.misquoted(quote))
-  faults += unsupported_sources(clue, word_list).map(source => Fault.unsupported(source))
-  worked = solver.solve(clue.workings, clue.answer, word_list) catch stuck {
-    faults.push(:stuck(stuck))
-    none
+  if clue.workings is some(workings) {
+    faults += unsupported_sources(clue, workings, word_list)
+      .map(source => Fault.unsupported(source))
+    worked = solver.solve(workings, clue.answer, word_list) catch stuck {
+      faults.push(:stuck(stuck))
+      none
+    }
+  } else {
+    faults += unsupported_definitions(clue, word_list).map(source => Fault.unsupported(source))
   }
 
   Findings { worked, faults, coverage: coverage_of(clue) }
@@ -129,12 +136,20 @@ fn coverage_of(clue: Clue) -> Coverage {
 fn all_quotes(clue: Clue) -> List<Phrase> {
   claim result == quotations(clue)
 
-  clue.definitions + clue.links + clue.workings.in_order().flat_map(step => step.quotes)
+  steps = clue.workings?.in_order() else []
+  clue.definitions + clue.links + steps.flat_map(step => step.quotes)
 }
 
-fn unsupported_sources(clue: Clue, word_list: WordList) -> List<Unsupported> {
+fn unsupported_definitions(clue: Clue, word_list: WordList) -> List<Unsupported> {
+  claim result.is_empty() == all_define_answer(clue, word_list)
+
+  clue.definitions.filter_map(quote => unsupported_quote(:synonym, quote, clue.answer, word_list))
+}
+
+fn unsupported_sources(clue: Clue, workings: Step, word_list: WordList) -> List<Unsupported> {
+  proved require clue.workings == workings
   claim every way: Worked {
-    if makes_answer(way, clue) and states_enough(clue.workings) and result.is_empty() {
+    if makes_answer(way, clue) and states_enough(workings) and result.is_empty() {
       is_sourced(way, word_list)
     }
   }
@@ -143,10 +158,10 @@ fn unsupported_sources(clue: Clue, word_list: WordList) -> List<Unsupported> {
     if is_solution(way, clue, word_list) { result.is_empty() }
   }
 
-  outermost = Step { ..clue.workings, stated: clue.workings.stated else clue.answer }
+  outermost = Step { ..workings, stated: workings.stated else clue.answer }
   found = outermost.in_order().filter_map(step => unsupported(step, word_list))
   prove every way: Worked {
-    if makes_answer(way, clue) and states_enough(clue.workings) and found.is_empty() {
+    if makes_answer(way, clue) and states_enough(workings) and found.is_empty() {
       is_sourced(way, word_list)
     }
   } by {
@@ -168,15 +183,23 @@ fn unsupported(step: Step, word_list: WordList) -> Unsupported? {
 
   if not step.operation.is_source() { return none }
   letters = try step.stated
-  quote = step.quotes[0]
-  allowed: List<Letters> = if step.operation == :literal {
+  unsupported_quote(step.operation, step.quotes[0], letters, word_list)
+}
+
+fn unsupported_quote(
+  operation: Operation,
+  quote: Phrase,
+  letters: Letters,
+  word_list: WordList,
+) -> Unsupported? {
+  allowed: List<Letters> = if operation == :literal {
     [letters_of(quote.text)]
   } else {
-    word_list.lookup(step.operation, quote)
+    word_list.lookup(operation, quote)
   }
 
   if allowed.has(letters) { return none }
-  Unsupported { operation: step.operation, quote, letters, allowed }
+  Unsupported { operation, quote, letters, allowed }
 }
 
 pub fn Findings.verdict(self) -> Verdict {

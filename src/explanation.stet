@@ -11,6 +11,7 @@ pub fn explain(clue: Clue, findings: Findings) -> List<Text> {
   definition = if clue.kind == :all_in_one { "the whole clue" } else { quoted(clue.definitions) }
   var lines: List<Text> = ["Answer: {spell(clue.answer)}", "Definition: {definition}"]
   if not clue.links.is_empty() { lines.push("Link words: {quoted(clue.links)}") }
+  if clue.kind == :double_definition { lines.push("Wordplay: none, only definitions") }
   if findings.worked is some(worked) {
     lines.push("Wordplay:")
     rows = worked.in_order().map(step => row(step))

@@ -10,7 +10,8 @@ import ./wording { quoted, series }
 
 pub type Hint =
   | definition(List<Phrase>)
-  | whole_clue                // It's the definition, and the wordplay too.
+  | whole_clue  // It's the definition, and the wordplay too.
+  | no_wordplay
   | devices(List<Operation>)  // the kinds of wordplay, without saying where they are
   | indicator(List<Phrase>, Operation)
   | source(List<Phrase>, Operation, Int)  // with the number of letters that it gives
@@ -21,7 +22,12 @@ pub type Hint =
 // that it quotes may well contain it, as "start" does STAR.
 pub spec fn keeps_back(hint: Hint, answer: [Char]) -> Bool {
   match hint {
-    :definition(_) | :whole_clue | :devices(_) | :indicator(_, _) | :source(_, _, _) => true
+    :definition(_)
+      | :whole_clue
+      | :no_wordplay
+      | :devices(_)
+      | :indicator(_, _)
+      | :source(_, _, _) => true
     :piece(_, letters) => not has_run(letters, answer)
     :pattern(squares) => squares.size == answer.size and squares.has(none)
   }
@@ -31,56 +37,64 @@ pub spec fn quoted_by(hint: Hint) -> [Phrase] {
   match hint {
     :definition(quotes) | :indicator(quotes, _) | :source(quotes, _, _) | :piece(quotes, _) =>
       quotes
-    :whole_clue | :devices(_) | :pattern(_) => []
+    :whole_clue | :no_wordplay | :devices(_) | :pattern(_) => []
   }
+}
+
+pub spec fn may_quote(quote: Phrase, clue: Clue, worked: Worked?) -> Bool {
+  clue.definitions.has(quote) or worked is some(outermost) and has_quote(outermost, quote)
 }
 
 // Whether a hint quotes nothing but the clue's own text for the definitions and what the steps
 // quote, and any pattern has a square for each letter.
-pub spec fn is_about(hint: Hint, clue: Clue, worked: Worked) -> Bool {
-  if hint is :pattern(squares) { return squares.size == worked.letters.size }
+pub spec fn is_about(hint: Hint, clue: Clue, worked: Worked?) -> Bool {
+  if hint is :pattern(squares) { return squares.size == clue.answer.size }
   every quote in quoted_by(hint) {
     is_verbatim(quote, clue.phrase) and any written: Phrase {
-      (clue.definitions.has(written) or has_quote(worked, written))
-        and keys_in(written) == keys_in(quote)
+      may_quote(written, clue, worked) and keys_in(written) == keys_in(quote)
     }
   }
 }
 
 // Whether the clue has the words of the definitions, and all those that the steps quote.
-pub spec fn says_all(clue: Clue, worked: Worked) -> Bool {
+pub spec fn says_all(clue: Clue, worked: Worked?) -> Bool {
   every quote: Phrase {
-    if clue.definitions.has(quote) or has_quote(worked, quote) {
-      says(keys_in(clue.phrase), keys_in(quote))
-    }
+    if may_quote(quote, clue, worked) { says(keys_in(clue.phrase), keys_in(quote)) }
   }
 }
 
-pub fn hints(clue: Clue, worked: Worked) -> List<Hint> {
+// `worked` is none for a double definition.
+pub fn hints(clue: Clue, worked: Worked?) -> List<Hint> {
   proved require says_all(clue, worked)
-  claim every hint in result { keeps_back(hint, worked.letters) }
+  claim every hint in result { keeps_back(hint, clue.answer) }
   claim every hint in result { is_about(hint, clue, worked) }
 
-  all_hints(clue, worked).filter(hint => not gives_away(hint, worked.letters))
+  all_hints(clue, worked).filter(hint => not gives_away(hint, clue.answer))
 }
 
 // A piece such as STAR would spell out the answer TAR, even though it isn't the last step.
 fn gives_away(hint: Hint, answer: [Char]) -> Bool {
   match hint {
-    :definition(_) | :whole_clue | :devices(_) | :indicator(_, _) | :source(_, _, _) => false
+    :definition(_)
+      | :whole_clue
+      | :no_wordplay
+      | :devices(_)
+      | :indicator(_, _)
+      | :source(_, _, _) => false
     :piece(_, letters) => find_run(letters, answer) is not none
     :pattern(squares) => squares.all(square => square is not none)
   }
 }
 
-fn all_hints(clue: Clue, worked: Worked) -> List<Hint> {
+fn all_hints(clue: Clue, worked: Worked?) -> List<Hint> {
   proved require says_all(clue, worked)
   claim every hint in result { is_about(hint, clue, worked) }
 
-  steps = worked.in_order()
+  steps = worked?.in_order() else []
   var found: List<Hint> = match clue.kind {
     :ordinary => [:definition(as_in_clue(clue.definitions, clue.phrase))]
     :all_in_one => [:whole_clue]
+    :double_definition => [:no_wordplay, :definition(as_in_clue(clue.definitions, clue.phrase))]
   }
 
   // These are in a fixed order, so that they don't show how the steps nest.
@@ -103,14 +117,14 @@ fn all_hints(clue: Clue, worked: Worked) -> List<Hint> {
     }
   }
 
-  found.push(pattern(worked.letters, at => at == 0))
+  found.push(pattern(clue.answer, at => at == 0))
   for step in steps {
     if step.operation != :literal {
       found.push(:piece(as_in_clue(step.quotes, clue.phrase), step.letters))
     }
   }
 
-  if worked.letters.size > 2 { found.push(pattern(worked.letters, at => at % 2 == 0)) }
+  if clue.answer.size > 2 { found.push(pattern(clue.answer, at => at % 2 == 0)) }
   found
 }
 
@@ -138,6 +152,7 @@ pub fn describe(hint: Hint) -> Text {
   match hint {
     :definition(quotes) => "Look for the definition in {quoted(quotes)}."
     :whole_clue => "The whole clue is the definition, and the wordplay too."
+    :no_wordplay => "There's no wordplay, only definitions."
     :devices(devices) => "The wordplay has {series(devices.map(with_article), "and")}."
     :indicator(quotes, operation) => "There's {with_article(operation)} at {quoted(quotes)}."
     :source(quotes, :literal, _) => "Use the letters of {quoted(quotes)}."

@@ -2,8 +2,8 @@ import ./helpers { carpet, checked }
 
 fn hints_for(text: Str) -> Text {
   (clue, findings) = checked(text)
-  worked = findings.worked else panic("the workings make the answer")
-  hints(clue, worked).map(describe).join("\n")
+  expect findings.worked is not none or clue.kind == :double_definition
+  hints(clue, findings.worked).map(describe).join("\n")
 }
 
 // Gives the hints for some workings, in a clue that has all the words that they quote.
@@ -52,4 +52,12 @@ test "short answers aren't given away by their first letter" {
     == "Look for the definition in \"word\".\nUse the letters of \"x\"."
   expect hints_of(`[literal "ox"]`, "OX")
     .ends_with("Use the letters of \"ox\".\nThe answer fits O _")
+}
+
+test "a double definition's patterns don't give a short answer away" {
+  text = "clue: Kiss, times\nkind: double definition\ndefinition: \"kiss\" \"TIMES\"\nanswer: "
+  opening =
+    "There's no wordplay, only definitions.\nLook for the definition in \"Kiss\" and \"times\"."
+  expect hints_for(text + "X") == opening
+  expect hints_for(text + "XX") == "{opening}\nThe answer fits X _"
 }

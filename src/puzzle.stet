@@ -17,15 +17,16 @@ pub data Clue {
   kind: Kind,
   definitions: List<Phrase>,
   links: List<Phrase>,  // words that only connect the definition to the wordplay
-  workings: Step,
+  workings: Step?,
 }
   where match kind {
-    :ordinary => definitions.size >= 1
-    :all_in_one => definitions.is_empty()
+    :ordinary => definitions.size >= 1 and workings is not none
+    :all_in_one => definitions.is_empty() and workings is not none
+    :double_definition => definitions.size >= 2 and workings is none
   }
 
 // A clue is ordinary if it has no kind: line.
-pub type Kind = ordinary | all_in_one
+pub type Kind = ordinary | all_in_one | double_definition
 
 // What each line begins with, before a colon.
 type Label = clue | detail(Detail) | entry(Operation)
@@ -104,7 +105,8 @@ fn read_kind(edit input: Scanner, start: Size) -> Kind {
   name = input.eat_until_one_of(ascii_set("#\n")).lower_ascii()
   match name.words().list() {
     ["all-in-one"] => :all_in_one
-    else => fail input.error_at(start, "expected all-in-one after kind:")
+    ["double", "definition"] => :double_definition
+    else => fail input.error_at(start, "expected all-in-one or double definition after kind:")
   }
 }
 
@@ -141,7 +143,7 @@ fn Draft.finish(self, input: Scanner) -> Clue {
   answer = @answer else fail input.error_at(@start, "this clue has no answer: line")
   kind = @kind else :ordinary
   @check_definitions(input, kind)
-  workings = @workings else fail input.error_at(@start, "this clue has no workings: line")
+  @check_workings(input, kind)
   Clue {
     line: @line,
     phrase,
@@ -150,7 +152,7 @@ fn Draft.finish(self, input: Scanner) -> Clue {
     kind,
     definitions: @definitions,
     links: @links,
-    workings,
+    workings: @workings,
   }
 }
 
@@ -158,7 +160,20 @@ fn Draft.check_definitions(self, input: Scanner, kind: Kind) {
   match (kind, @start_of(:definition)) {
     (:all_in_one, some(start)) =>
       fail input.error_at(start, "kind: all-in-one doesn't allow a definition: line")
-    (:ordinary, none) => fail input.error_at(@start, "this clue has no definition: line")
+    (:ordinary | :double_definition, none) =>
+      fail input.error_at(@start, "this clue has no definition: line")
+    (:double_definition, some(start)) if @definitions.size < 2 =>
+      fail input.error_at(start, "kind: double definition needs two or more definition: quotations")
+    else => {}
+  }
+}
+
+fn Draft.check_workings(self, input: Scanner, kind: Kind) {
+  match (kind, @start_of(:workings)) {
+    (:double_definition, some(start)) =>
+      fail input.error_at(start, "kind: double definition doesn't allow a workings: line")
+    (:ordinary | :all_in_one, none) =>
+      fail input.error_at(@start, "this clue has no workings: line")
     else => {}
   }
 }

@@ -33,7 +33,7 @@ test "a clue's details come in any order" {
   expect clue.phrase.keys().join(" ") == "BEHEADED # 1 CELEBRITY IS SAILOR"
   expect clue.length == 3 and spell(clue.answer) == "TAR"
   expect clue.definitions == [Phrase("sailor")] and clue.links == [Phrase("is"), Phrase("#1")]
-  expect clue.workings.operation == :behead
+  expect clue.workings?.operation == :behead
 }
 
 test "entries add up, and each kind has its own list" {
@@ -192,7 +192,8 @@ test "a kind belongs to just its own clue" {
 
 test "an unknown kind, or a second one, is a mistake" {
   name = each("", "ordinary", "all in one", "all_in_one", "all-in-one clue", "double")
-  expect mistake(with_line(all_in_one, 2, "kind: {name}")) == "2:1 expected all-in-one after kind:"
+  expect mistake(with_line(all_in_one, 2, "kind: {name}"))
+    == "2:1 expected all-in-one or double definition after kind:"
   expect mistake(with_line(all_in_one, 2, "kind: all-in-one\nkind: all-in-one"))
     == "3:1 this clue already has its kind"
 }
@@ -203,6 +204,28 @@ test "an all-in-one clue has workings and no definition, before or after its kin
   expect mistake(with_line(lines, number, `definition: "angered"`))
     == "{number}:1 kind: all-in-one doesn't allow a definition: line"
   expect mistake(lines[..3].join("\n")) == "1:1 this clue has no workings: line"
+}
+
+const double: List<Text> = [
+  "clue: Just blonde",
+  "answer: FAIR",
+  "kind: Double  DEFINITION",
+  `definition: "Just" "blonde"`,
+]
+
+test "a double definition has no workings, before or after its kind" {
+  number = each(2..=5)
+  expect mistake(with_line(double, number, `workings: [synonym "Just"]`))
+    == "{number}:1 kind: double definition doesn't allow a workings: line"
+}
+
+test "a double definition needs two quotations, on any number of lines" {
+  text = double.join("\n")
+  expect read(text).clues[0].kind == :double_definition
+  expect read(text.replace(` "blonde"`, "\ndefinition: \"blonde\"")) == read(text)
+  expect mistake(text.replace(`" "`, " "))
+    == "4:1 kind: double definition needs two or more definition: quotations"
+  expect mistake(double[..3].join("\n")) == "1:1 this clue has no definition: line"
 }
 
 test "damaged text is read or refused, without a panic" (position: u16, new_character: Char?) {

@@ -2,7 +2,7 @@
 import unicode
 import ./checker { Findings, Verdict }
 import ./explanation
-import ./hints { Hint, keeps_back, quoted_by }
+import ./hints { Hint, keeps_back, may_quote, quoted_by }
 import ./phrases { Phrase }
 import ./puzzle { Clue }
 import ./rules { is_in_clue, is_verbatim, quotations }
@@ -51,16 +51,20 @@ fn hint_lines(clue: Clue, findings: Findings, most: Int?) -> List<Text> {
   proved require findings.fit(clue)
   claim before hints.describe(hint) { may_be_shown(hint, clue) }
 
-  (some(worked), []) = (findings.worked, findings.faults)
-    else return ["There are no hints for this clue. Leave out --hints to see what's wrong."]
-
-  prove every quote: Phrase {
-    if has_quote(worked, quote) { quotations(clue).has(quote) }
-  } by {
-    filling_in_adds_no_quote(worked, clue.workings, quote)
+  if not findings.faults.is_empty() {
+    return ["There are no hints for this clue. Leave out --hints to see what's wrong."]
   }
 
-  series = hints.hints(clue, worked)
+  prove every quote: Phrase {
+    if may_quote(quote, clue, findings.worked) { quotations(clue).has(quote) }
+  } by {
+    if (findings.worked, clue.workings) is (some(worked), some(workings))
+        and has_quote(worked, quote) {
+      filling_in_adds_no_quote(worked, workings, quote)
+    }
+  }
+
+  series = hints.hints(clue, findings.worked)
   var lines = List<Text>()
   for at, hint in series.first_items(most else series.size) {
     lines.push("Hint {at + 1} of {series.size}: {hints.describe(hint)}")

@@ -288,3 +288,50 @@ test "an all-in-one clue is reported like any other, apart from its definition" 
   expect lines.has(`Unused: "spare"`) == misuses_words
   expect lines.has(`Used more than once: "meaning"`) == misuses_words
 }
+
+// What the word list has for one definition of FAIR, which is written here as WORD.
+table Listing  | entry: Str                    | fault_ending: Str? {
+  right        | `synonym: "WORD" = OK, FAIR`  | none
+  missing      | ""                            | "."
+  other_answer | `synonym: "WORD" = FAIRS`     | ", only FAIRS."
+  backwards    | `synonym: "fair" = WORD`      | "."
+  abbreviation | `abbreviation: "WORD" = FAIR` | "."
+  homophone    | `homophone: "WORD" = FAIR`    | "."
+}
+
+type Listings = List<Listing> where 2 <= it.size <= 5
+
+test "a double definition is faulted for each synonym that's missing, in the order written" (
+  listings: Listings,
+) {
+  var words = "", details = "", faults = List<Text>()
+  for at, listing in listings {
+    word = "sense {at}"
+    words = "{word}, {words}"
+    details.add("definition: \"{word}\"\n{listing.entry.replace("WORD", word)}\n")
+    if listing.fault_ending is some(ending) {
+      faults.push("The synonym list doesn't give FAIR for \"{word}\"{ending}")
+    }
+  }
+
+  text = "clue: {words}\nanswer: FAIR\n{details}kind: double definition"
+  verdict = conclusion(if faults.is_empty() { :follows } else { :wrong })
+  lines = printed(text, :explanation)
+  expect lines[2] == "Wordplay: none, only definitions" and lines[3..] == faults + [verdict]
+  expect printed(text, :hints(none))[0].starts_with("Hint 1 of 4") == faults.is_empty()
+}
+
+test "a double definition's words and quotations are checked, in any style" {
+  text = """
+    synonym: "just" "blonde" = FAIR
+    clue: Just so blonde (4)
+    answer: FAIR
+    kind: double definition
+    definition: "Just" "blonde" "just"
+    """
+  style = each(Style.explanation, Style.hints(none))
+  lines = printed(text, style)
+  expect lines.has(`Unused: "so"`) and lines.has(`Used more than once: "Just"`)
+  expect lines.last() == conclusion(:words_misused)
+  expect printed(text.replace("so blonde", "so"), style).last() == conclusion(:wrong)
+}

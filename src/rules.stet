@@ -7,11 +7,15 @@ import ./phrases { Phrase, keys_in }
 import ./puzzle { Clue }
 import ./solver { Worked, all_paired, fills_in }
 import ./word_list { WordList }
-import ./workings { steps_in }
+import ./workings { Step, steps_in }
+
+pub spec fn steps_of(clue: Clue) -> [Step] {
+  if clue.workings is some(workings) { steps_in(workings) } else { [] }
+}
 
 // All that the definitions, the link words and the steps quote.
 pub spec fn quotations(clue: Clue) -> [Phrase] {
-  clue.definitions + clue.links + steps_in(clue.workings).flat_map(step => step.quotes)
+  clue.definitions + clue.links + steps_of(clue).flat_map(step => step.quotes)
 }
 
 pub spec fn is_in_clue(quote: Phrase, clue: Clue) -> Bool {
@@ -62,16 +66,24 @@ pub spec fn is_sourced(worked: Worked, word_list: WordList) -> Bool {
 }
 
 pub spec fn makes_answer(worked: Worked, clue: Clue) -> Bool {
-  fills_in(worked, clue.workings) and worked.letters == clue.answer
+  clue.workings is some(workings) and fills_in(worked, workings) and worked.letters == clue.answer
 }
 
 pub spec fn is_solution(worked: Worked, clue: Clue, word_list: WordList) -> Bool {
   makes_answer(worked, clue) and is_sourced(worked, word_list) and all_paired(worked, word_list)
 }
 
+pub spec fn all_define_answer(clue: Clue, word_list: WordList) -> Bool {
+  every quote in clue.definitions { word_list.gives(:synonym, keys_in(quote), clue.answer) }
+}
+
 // Whether the workings are right, apart from how often they use each of the clue's words.
 pub spec fn is_sound(clue: Clue, word_list: WordList) -> Bool {
   has_right_length(clue)
     and (every quote in quotations(clue) { is_in_clue(quote, clue) })
-    and any worked: Worked { is_solution(worked, clue, word_list) }
+    and if clue.kind == :double_definition {
+      all_define_answer(clue, word_list)
+    } else {
+      any worked: Worked { is_solution(worked, clue, word_list) }
+    }
 }
