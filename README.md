@@ -127,18 +127,22 @@ only one quotation is a mistake in syntax.
 These hold for the steps, words and entries as they were read from the files. Workings are *sound*
 (src/rules.stet) if any length that's given is the answer's, every quotation is in the clue, and
 some choice of positions makes the answer, with each step obeying its rule, each literal having its
-own letters, and each synonym or abbreviation on the list of its kind. An anagram uses exactly the
-same letters, counting repeats, in a different order, and an insertion has some of its container on
-each side.
+own letters, each synonym or abbreviation on the list of its kind, and each homophone's two
+spellings paired by the list. An anagram uses exactly the same letters, counting repeats, in a
+different order, and an insertion has some of its container on each side. Odd, even, middle and
+outer letters are those in the table above, from a part that's long enough. A double definition has
+no steps, so in their place the synonym list has to give the answer for every definition. All that
+follows holds for every kind of clue.
 
 **The verdict**
 - It only says that the answer follows, or that the letters work, if the workings are sound.
 - Sound workings are never called wrong, by a fault of any kind.
-- A clue is only left undecided if an inner synonym, abbreviation, anagram or hidden word doesn't
-  state its letters, or if an upper estimate of the letters to try (src/effort.stet) is over ten
-  million. It isn't for up to 25 steps with up to three insertions or deletions, if at most 25
+- A clue is only left undecided if an inner synonym, abbreviation, anagram, hidden word or homophone
+  doesn't state its letters, or if an upper estimate of the letters to try (src/effort.stet) is over
+  ten million. It isn't for up to 25 steps with up to three insertions or deletions, if at most 25
   letters go into any step. A part that doesn't state its letters counts as all that go into it.
-- Adding an entry to the word list adds just that entry, for its own kind and direction.
+- Adding a synonym or an abbreviation to the word list adds just that entry, for its own kind and
+  direction. Adding a pair of homophones adds just that pair, in both directions.
 
 **The clue's words**
 - Every quotation that's in the clue, from a definition, a link or a step, is given one place there.
@@ -164,11 +168,11 @@ The proofs are about calls that return, so they don't rule out a crash. They tak
 turning a literal's text into letters returns, and use the program's own code for that.
 
 ## What's only tested
-- Reading the files, including lengths and the list's entries, and turning text into letters and
-  words.
+- Reading the files, including lengths, kinds and the list's entries, and turning text into letters
+  and words.
 - That a clue is called wrong if one step is undecided and there's a fault elsewhere, even in
   another step, and which step or entry a fault names. So is which of its two faults a bad anagram
-  gets.
+  gets, and that a double definition gets one fault for each missing synonym, in the order written.
 - All that's printed, the order of the hints, and the exit codes. Generated clues with every kind of
   step check that printed hints hold the answer only inside quotations from the clue, that those
   are the clue's own text however it and the workings are spelled, and that misused words are shown

@@ -100,6 +100,12 @@ pub proof fn adds_no_letters(operation: Operation, inputs: [Letters], made: [Cha
   joining_keeps_letters(inputs)
 }
 
+// A choice of letters can't bring in a letter, or pass off its whole part as a choice.
+pub proof fn choosing_only_drops_letters(operation: Operation, word: Letters, made: [Char]) {
+  require operation is :odd | :even | :middle | :outer, follows(operation, [word], made)
+  claim made.size < word.size and every letter in made { word.has(letter) }
+}
+
 proof fn joining_keeps_letters(inputs: [Letters]) {
   claim inputs.flat_map(input => input).size == letter_count(inputs)
 

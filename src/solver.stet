@@ -298,9 +298,12 @@ fn apply_to_each(step: Step, wanted: Letters?, tried: [Parts], word_list: WordLi
   }
 
   var found = List<Frozen<Worked>>(), seen = Set<Letters>()
-  for parts in tried {
+  for at, parts in tried {
     invariant every letters in seen { offers(found, letters) }
     invariant if wanted is some(only) { found.size <= Int(seen.has(only)) }
+    invariant if is_certain {
+      found.size <= most_results(step.operation, letters_into(step)) * at
+    }
 
     prove if is_certain { letter_count(inputs_from(parts)) <= letters_into(step) } by {
       parts_are_short(parts, step)
