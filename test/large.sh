@@ -5,8 +5,10 @@ set -eu
 repeat() { awk -v count="$1" -v text="$2" 'BEGIN { while (count-- > 0) printf "%s", text }'; }
 
 # Checks a clue's wordplay, answer and workings, and expects the output to contain a message.
+# Any sixth argument is an entry for the word list.
 expect_report() {
   printf 'clue: thing %s\nanswer: %s\ndefinition: "thing"\nworkings: %s\n' "$1" "$2" "$3" > in
+  printf '%s\n' "${6-}" >> in
   for style in "" --hints; do
     code=0
     "$PROGRAM" $style in > out || code=$?
@@ -28,6 +30,22 @@ expect_report "$(repeat 8 'x in abcde ')" "$(repeat 8 ABCDXE)" \
 expect_report "mad $(repeat 8 'x in abcde ')" "$(repeat 8 AXBCDE)" \
   "[anagram \"mad\" [join $(repeat 8 "$insertion")]]" 0 'The answer follows'
 
+# A homophone of those eight, where the list pairs only the last of all the ways, or none of them.
+homophone="[homophone \"said\" [join $(repeat 8 "$insertion")]]"
+expect_report "said $(repeat 8 'x in abcde ')" Z "$homophone" 0 'The answer follows' \
+  "homophone: \"z\" = $(repeat 8 ABCDXE)"
+expect_report "said $(repeat 8 'x in abcde ')" Z "$homophone" 1 "The answer doesn't follow" \
+  "homophone: \"z\" = $(repeat 8 ABCDEX)"
+
+# The odd letters of the last of those ways.
+expect_report "oddly $(repeat 8 'x in abcde ')" "$(repeat 8 ACX)" \
+  "[odd \"oddly\" [join $(repeat 8 "$insertion")]]" 0 'The answer follows'
+
+# Homophones, nested as deeply as is allowed.
+expect_report "ab $(repeat 999 'said ')" AB \
+  "$(repeat 999 '[homophone "said" ') [literal \"ab\"] $(repeat 999 '= AB]')" 0 \
+  'The answer follows' 'homophone: "ab" = AB'
+
 # Thirty insertions, which can't all be tried.
 expect_report "$(repeat 30 'x in abcde ')" "$(repeat 30 ABCDXE)" \
   "[join $(repeat 30 "$insertion")]" 1 'until they say more'
@@ -35,6 +53,17 @@ expect_report "$(repeat 30 'x in abcde ')" "$(repeat 30 ABCDXE)" \
 # A clue whose words can be matched in too many ways.
 expect_report "$(repeat 40 'a b ')" "$(repeat 40 BA)" \
   "[join $(repeat 40 '[literal "b a"]')]" 1 'repeats itself too much'
+
+# A double definition with a thousand definitions.
+awk 'BEGIN {
+  for (i = 0; i < 1000; i++) { words = words " w" i; quotes = quotes " \"w" i "\"" }
+  print "synonym:" quotes " = SET\nclue:" words
+  print "answer: SET\nkind: double definition\ndefinition:" quotes
+}' > in
+for style in "" --hints; do
+  "$PROGRAM" $style in > out
+  grep -q 'The answer follows' out
+done
 
 # Years of crosswords in one file.
 examples=$(dirname "$0")/../examples
