@@ -111,6 +111,9 @@ pub fn check(clue: Clue, word_list: WordList) -> Findings {
     }
   } else {
     faults += unsupported_definitions(clue, word_list).map(source => Fault.unsupported(source))
+
+    // This is why a double definition is never left undecided.
+    prove every fault in faults { fault is not :stuck(_) }
   }
 
   Findings { worked, faults, coverage: coverage_of(clue) }
