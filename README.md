@@ -86,8 +86,16 @@ A homophone needs an entry of its own kind:
     link: "for"
     workings: [join "with" [homophone "aloud" [literal "Read"] = RED] [literal "cap"]]
 
-That entry pairs the letters READ with RED, and with REED. Unlike other entries, a pair works in both
-directions. Pairs don't chain, so it doesn't pair RED with REED.
+That entry pairs the letters READ with RED, and with REED. Unlike other entries, a pair works in
+both directions. Pairs don't chain, so it doesn't pair RED with REED. The explanation shows the step
+as `sounds like READ`.
+
+Chosen letters don't need `= LETTERS`, and are shown as `middle letter of STONE`, and so on:
+
+    clue: Heart of stone, extremely wistful bird (3)
+    answer: OWL
+    definition: "bird"
+    workings: [join [middle "Heart of" [literal "stone"]] [outer "extremely" [literal "wistful"]]]
 
 Whether a definition or an indicator is fair is still for the group to argue about.
 
