@@ -111,9 +111,6 @@ pub fn check(clue: Clue, word_list: WordList) -> Findings {
     }
   } else {
     faults += unsupported_definitions(clue, word_list).map(source => Fault.unsupported(source))
-
-    // This is why a double definition is never left undecided.
-    prove every fault in faults { fault is not :stuck(_) }
   }
 
   Findings { worked, faults, coverage: coverage_of(clue) }
@@ -209,6 +206,7 @@ pub fn Findings.verdict(self) -> Verdict {
   claim (result == :follows)
     == (@faults.is_empty() and @coverage.unused.is_empty() and @coverage.reused.is_empty())
   claim (result is :follows | :words_misused) == @faults.is_empty()
+  claim if result == :undecided { @faults.first() is some(:stuck(:unstated(_) | :too_open(_))) }
 
   if @faults.any(fault => fault is not :stuck(:unstated(_) | :too_open(_))) { return :wrong }
   if not @faults.is_empty() { return :undecided }
