@@ -1,7 +1,10 @@
 # Notes
 
 ## Open questions
-None.
+- Should the last-move hint ever be allowed to spell out the answer? Its ticket asks for it on every
+  outermost reversal and deletion, but `Take T out of PLANET.` gives away PLANE, and
+  `Reverse LEVEL.` gives away LEVEL. Rule 7 forbids that, and the ticket doesn't lift it, so those
+  clues get no such hint.
 
 ## Rules that must always hold
 1. An answer is only accepted if every step really makes its letters, and the last makes the answer.
@@ -20,6 +23,8 @@ None.
    never fills every square.
 8. A hint quotes only text that stands in the clue, character for character, however the workings
    spell it. It may do so even if that text contains the answer.
+9. The last-move hint is true: doing what it says, with the letters that it gives, can make the
+   answer. It never changes the wording or the order of the other hints.
 
 ## Other rules
 - Case, accents, spaces and punctuation don't count as letters. Digits do. Ø and Ł are O and L,
@@ -58,6 +63,10 @@ None.
 - A quotation in a hint runs from the start of its first word to the end of its last, at the first
   place where the clue has those words. Control characters and unusual spaces are replaced, as in
   the clue's own line. The full explanation quotes as the workings do.
+- An outermost anagram, reversal, insertion or deletion gets a last-move hint, such as
+  `Put RPE inside CAT.`, with its parts as the full explanation shows them. It comes just before the
+  closing pattern, or last if there's none. If a part contains the answer, it's left out and isn't
+  counted. Each part is judged alone, so EEL still gets `Put E inside EL.`
 - The fixed wording of a hint is the same whatever the answer, even if that's LETTERS or ANAGRAM.
 - Workings with a fault get no hints. Workings that only misuse words still get them.
 - A mistake in a file's syntax stops the run before any clue is checked, and so do input with no
