@@ -16,7 +16,15 @@ pub type Hint =
   | indicator(List<Phrase>, Operation)
   | source(List<Phrase>, Operation, Int)  // with the number of letters that it gives
   | piece(List<Phrase>, Letters)          // what one step makes
+  | last_move(Move)                       // what to do with the pieces
   | pattern(List<Char?>)                  // some of the answer's letters, in their places
+
+// What the outermost step does with the letters that its parts make.
+pub type Move =
+  | rearrange(Letters)
+  | reverse(Letters)
+  | put_inside(inner: Letters, outer: Letters)
+  | take_out(removed: Letters, whole: Letters)
 
 // Whether a hint gives no letters that contain the answer, and leaves a square blank. The words
 // that it quotes may well contain it, as "start" does STAR.
@@ -28,7 +36,10 @@ pub spec fn keeps_back(hint: Hint, answer: [Char]) -> Bool {
       | :devices(_)
       | :indicator(_, _)
       | :source(_, _, _) => true
-    :piece(_, letters) => not has_run(letters, answer)
+    :piece(_, letters) | :last_move(:rearrange(letters) | :reverse(letters)) =>
+      not has_run(letters, answer)
+    :last_move(:put_inside(first, second) | :take_out(first, second)) =>
+      not has_run(first, answer) and not has_run(second, answer)
     :pattern(squares) => squares.size == answer.size and squares.has(none)
   }
 }
@@ -37,7 +48,7 @@ pub spec fn quoted_by(hint: Hint) -> [Phrase] {
   match hint {
     :definition(quotes) | :indicator(quotes, _) | :source(quotes, _, _) | :piece(quotes, _) =>
       quotes
-    :whole_clue | :no_wordplay | :devices(_) | :pattern(_) => []
+    :whole_clue | :no_wordplay | :devices(_) | :last_move(_) | :pattern(_) => []
   }
 }
 
@@ -72,7 +83,8 @@ pub fn hints(clue: Clue, worked: Worked?) -> List<Hint> {
   all_hints(clue, worked).filter(hint => not gives_away(hint, clue.answer))
 }
 
-// A piece such as STAR would spell out the answer TAR, even though it isn't the last step.
+// A piece such as STAR would spell out the answer TAR, even though it isn't the last step. So
+// would the last move, if it's to take S out of STAR.
 fn gives_away(hint: Hint, answer: [Char]) -> Bool {
   match hint {
     :definition(_)
@@ -81,7 +93,10 @@ fn gives_away(hint: Hint, answer: [Char]) -> Bool {
       | :devices(_)
       | :indicator(_, _)
       | :source(_, _, _) => false
-    :piece(_, letters) => find_run(letters, answer) is not none
+    :piece(_, letters) | :last_move(:rearrange(letters) | :reverse(letters)) =>
+      find_run(letters, answer) is not none
+    :last_move(:put_inside(first, second) | :take_out(first, second)) =>
+      find_run(first, answer) is not none or find_run(second, answer) is not none
     :pattern(squares) => squares.all(square => square is not none)
   }
 }
@@ -124,8 +139,19 @@ fn all_hints(clue: Clue, worked: Worked?) -> List<Hint> {
     }
   }
 
+  if worked is some(outermost) and move_of(outermost) is some(move) { found.push(:last_move(move)) }
   if clue.answer.size > 2 { found.push(pattern(clue.answer, at => at % 2 == 0)) }
   found
+}
+
+fn move_of(step: Worked) -> Move? {
+  match (step.operation, step.inputs()) {
+    (:anagram, [fodder]) => :rearrange(fodder)
+    (:reverse, [word]) => :reverse(word)
+    (:insert, [inner, outer]) => :put_inside(inner, outer)
+    (:delete, [removed, whole]) => :take_out(removed, whole)
+    else => none
+  }
 }
 
 // Returns the clue's own text for each quotation. The workings may spell one so as to show the
@@ -160,6 +186,10 @@ pub fn describe(hint: Hint) -> Text {
       "Find {with_article(operation)} of {quoted(quotes)}, in {size.with_noun("letter")}."
     :piece([], letters) => "Some of the pieces join to make {spell(letters)}."
     :piece(quotes, letters) => "You get {spell(letters)} from {quoted(quotes)}."
+    :last_move(:rearrange(fodder)) => "Rearrange {spell(fodder)}."
+    :last_move(:reverse(word)) => "Reverse {spell(word)}."
+    :last_move(:put_inside(inner, outer)) => "Put {spell(inner)} inside {spell(outer)}."
+    :last_move(:take_out(removed, whole)) => "Take {spell(removed)} out of {spell(whole)}."
     :pattern(squares) => "The answer fits {squares.map(square => "{square else '_'}").join(" ")}"
   }
 }

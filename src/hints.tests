@@ -25,6 +25,7 @@ test "hints get gradually stronger" {
     You get PE from "exercise".
     Some of the pieces join to make RPE.
     You get CAT from "animal".
+    Put RPE inside CAT.
     The answer fits C _ R _ E _
     """
 }
@@ -45,6 +46,32 @@ test "a piece that holds the answer is kept back" {
     """
   expect not hints_of(`[reverse "up" [synonym "flat" = LEVEL]]`, "LEVEL").contains("LEVEL")
   expect not hints_of(`[synonym "pitch"]`, "TAR").contains("TAR")
+}
+
+test "a last move is kept back just if one of its parts holds the answer" {
+  (workings, answer, move) = each(
+    (`[delete "up" [literal "x"] from [synonym "idol" = STXAR]]`, "STAR", "Take X out of STXAR.\n"),
+    (`[delete "up" [literal "x"] from [synonym "idol" = STARX]]`, "STAR", ""),
+    (`[delete "up" [literal "x"] from [synonym "idol" = XSTAR]]`, "STAR", ""),
+    (`[delete "up" [synonym "spot" = STAR] from [synonym "idol" = STSTARAR]]`, "STAR", ""),
+    (`[reverse "up" [synonym "flat" = LEVER]]`, "REVEL", "Reverse LEVER.\n"),
+    (`[reverse "up" [synonym "flat" = LEVEL]]`, "LEVEL", ""),
+    (`[insert "up" [synonym "spot" = E] into [synonym "idol" = EL]]`, "EEL", "Put E inside EL.\n"),
+  )
+  lines = hints_of(workings, answer).lines()
+  moves = lines.filter(line => line.cut(' ').0 is "Take" | "Reverse" | "Put")
+  expect moves == move.lines()
+}
+
+test "a last move uses the way of making a part that leads to the answer" {
+  part = `[insert "up" [literal "x"] into [literal "spot"]]`
+  (workings, answer, move) = each(
+    (`[anagram "flat" PART]`, "SXPOT", "Rearrange SPXOT."),
+    (`[reverse "flat" PART]`, "TXOPS", "Reverse SPOXT."),
+    (`[insert "flat" PART into [literal "ox"]]`, "OSPXOTX", "Put SPXOT inside OX."),
+    (`[delete "flat" [literal "ox"] from PART]`, "SPT", "Take OX out of SPOXT."),
+  )
+  expect hints_of(workings.replace("PART", part), answer).lines().has(move)
 }
 
 test "short answers aren't given away by their first letter" {

@@ -83,15 +83,15 @@ test "--hints prints hints, and --up-to stops them early" with scenarios {
     expect run_command("--hints --up-to 2 words rats") == CommandResult {
       stdout: """
         Clue 1: Celebrity rodents back (4)
-          Hint 1 of 7: Look for the definition in "Celebrity".
-          Hint 2 of 7: The wordplay has a reversal.
+          Hint 1 of 8: Look for the definition in "Celebrity".
+          Hint 2 of 8: The wordplay has a reversal.
           The answer follows from the clue.
 
         """,
     }
 
     all = run_command("--hints words rats")
-    expect all.stdout.contains("Hint 7 of 7") and not all.stdout.contains("STAR")
+    expect all.stdout.contains("Hint 8 of 8") and not all.stdout.contains("STAR")
     expect run_command("--hints -n 99 words rats") == all
     expect run_command("--up-to 2 words rats").exit_code == 2
   })
@@ -146,7 +146,7 @@ test "faulty workings give no hints, and their words are still pointed out" with
 test "misused words are pointed out with even the first hint" with scenarios {
   with_tool(() => {
     result = run_command("--hints -n 1", input: carpet.replace(`link: "'s"`, `link: "in"`))
-    expect result.exit_code == 1 and result.stdout.contains("Hint 1 of 12")
+    expect result.exit_code == 1 and result.stdout.contains("Hint 1 of 13")
     expect result.stdout.contains(`Unused: "s"`)
     expect result.stdout.contains(`Used more than once: "in"`)
   })
@@ -966,12 +966,13 @@ test "every kind of clue has hints, as do homophones and chosen letters" with sc
     expect run_command("--hints", input: input) == CommandResult {
       stdout: """
         Clue 1: Terribly angered! (7)
-          Hint 1 of 6: The whole clue is the definition, and the wordplay too.
-          Hint 2 of 6: The wordplay has an anagram.
-          Hint 3 of 6: There's an anagram at "Terribly".
-          Hint 4 of 6: Use the letters of "angered".
-          Hint 5 of 6: The answer fits E _ _ _ _ _ _
-          Hint 6 of 6: The answer fits E _ R _ G _ D
+          Hint 1 of 7: The whole clue is the definition, and the wordplay too.
+          Hint 2 of 7: The wordplay has an anagram.
+          Hint 3 of 7: There's an anagram at "Terribly".
+          Hint 4 of 7: Use the letters of "angered".
+          Hint 5 of 7: The answer fits E _ _ _ _ _ _
+          Hint 6 of 7: Rearrange ANGERED.
+          Hint 7 of 7: The answer fits E _ R _ G _ D
           The answer follows from the clue.
 
         Clue 2: Not seeing window covering (5)

@@ -155,8 +155,11 @@ test "printed hints hold the answer only where they quote the clue" (seed: u32) 
       if at % 2 == 0 { unquoted.add(piece) } else { expect sample.quotes.has(piece) }
     }
 
-    given = unquoted.upper_ascii().bytes.filter(byte => byte is 'Q' | 'Z')
-    expect not given.contains(sample.answer)
+    // A last move may give two parts, and each is judged alone.
+    for part in unquoted.replace(" inside ", "\n").replace(" out of ", "\n").lines() {
+      given = part.upper_ascii().bytes.filter(byte => byte is 'Q' | 'Z')
+      expect not given.contains(sample.answer)
+    }
   }
 }
 

@@ -30,7 +30,8 @@ expect_text out 'Used more than once: "holding"'
 expect_text out 'That has S beside CAT, and not inside it'
 
 expect_exit 0 "$PROGRAM" --hints --clue 1 "$examples/words.txt" "$examples/clues.txt"
-expect_text out 'Hint 12 of 12: The answer fits C _ R _ E _'
+expect_text out 'Hint 12 of 13: Put RPE inside CAT.'
+expect_text out 'Hint 13 of 13: The answer fits C _ R _ E _'
 
 expect_exit 2 "$PROGRAM" missing
 expect_text err 'no such file or folder'
