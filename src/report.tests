@@ -163,6 +163,35 @@ test "printed hints hold the answer only where they quote the clue" (seed: u32) 
   }
 }
 
+// Words the last move from the explanation's last row, unless it would give the answer away.
+fn last_move_from(row: Str, answer: Str) -> Text? {
+  how = row.cut_last('"').1 else row
+  (move, parts): (Text, List<Str>) = match how.replace(":", "").words().list() {
+    ["anagram", "of", fodder, ..] => ("Rearrange {fodder}.", [fodder])
+    [word, "reversed", ..] => ("Reverse {word}.", [word])
+    [inner, "inside", outer, ..] => ("Put {inner} inside {outer}.", [inner, outer])
+    [whole, "without", removed, ..] if removed != "its" =>
+      ("Take {removed} out of {whole}.", [removed, whole])
+    else => return none
+  }
+
+  if parts.any(part => part.contains(answer)) { none } else { move }
+}
+
+test "the last move is the explanation's, and only the closing pattern follows it" (seed: u32) {
+  sample = sample_from(seed)
+  rows = printed(sample.file(), :explanation)
+  expected = last_move_from(rows[rows.size - 2], sample.answer)
+
+  given = printed(sample.file(), :hints(none))
+    .filter_map(line => line.cut_text(": ").1.map(hint => "{hint}"))
+  moves = given.filter(hint => hint.cut(' ').0 is "Rearrange" | "Reverse" | "Put" | "Take")
+  expect moves.first() == expected and moves.size <= 1
+  if expected is some(move) {
+    expect given.find(move) == given.size - if sample.answer.size > 2 { 2 } else { 1 }
+  }
+}
+
 // Writes a word with any mix of capitals and accents.
 fn respelled(edit rng: Rng, word: Str) -> Text {
   var text = ""
