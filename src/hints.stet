@@ -1,11 +1,11 @@
 // Hints for a clue whose workings hold, from the gentlest to the strongest.
 import ./coverage { first_place, says }
 import ./letters { Letters, find_run, has_run, spell }
-import ./operations { Operation }
+import ./operations { Operation, has_same_letters, is_deletion, is_insertion }
 import ./phrases { Phrase, keys_in }
 import ./puzzle { Clue }
 import ./rules { is_verbatim }
-import ./solver { Worked, has_quote }
+import ./solver { Worked, has_quote, inputs_from }
 import ./wording { quoted, series }
 
 pub type Hint =
@@ -44,6 +44,27 @@ pub spec fn keeps_back(hint: Hint, answer: [Char]) -> Bool {
   }
 }
 
+// Whether doing what a move says, with the letters that it gives, can make the answer.
+pub spec fn can_make(move: Move, answer: [Char]) -> Bool {
+  match move {
+    :rearrange(fodder) => has_same_letters(fodder, answer) and fodder != answer
+    :reverse(word) => word.reversed() == answer
+    :put_inside(inner, outer) => is_insertion(inner, outer, answer)
+    :take_out(removed, whole) => is_deletion(removed, whole, answer)
+  }
+}
+
+// Whether a move is the one that this step makes, with the letters of its own parts.
+pub spec fn is_move_of(move: Move, step: Worked) -> Bool {
+  inputs = inputs_from(step.parts)
+  match move {
+    :rearrange(fodder) => step.operation == :anagram and inputs == [fodder]
+    :reverse(word) => step.operation == :reverse and inputs == [word]
+    :put_inside(inner, outer) => step.operation == :insert and inputs == [inner, outer]
+    :take_out(removed, whole) => step.operation == :delete and inputs == [removed, whole]
+  }
+}
+
 pub spec fn quoted_by(hint: Hint) -> [Phrase] {
   match hint {
     :definition(quotes) | :indicator(quotes, _) | :source(quotes, _, _) | :piece(quotes, _) =>
@@ -77,8 +98,20 @@ pub spec fn says_all(clue: Clue, worked: Worked?) -> Bool {
 // `worked` is none for a double definition.
 pub fn hints(clue: Clue, worked: Worked?) -> List<Hint> {
   proved require says_all(clue, worked)
+  proved require if worked is some(outermost) { outermost.letters == clue.answer }
   claim every hint in result { keeps_back(hint, clue.answer) }
   claim every hint in result { is_about(hint, clue, worked) }
+  claim every hint in result {
+    if hint is :last_move(move) { can_make(move, clue.answer) }
+  }
+
+  // The outermost step's move is given unless it holds the answer, and no other step's is.
+  claim every move: Move {
+    result.has(:last_move(move))
+      == (worked is some(outermost)
+        and is_move_of(move, outermost)
+        and keeps_back(:last_move(move), clue.answer))
+  }
 
   all_hints(clue, worked).filter(hint => not gives_away(hint, clue.answer))
 }
@@ -104,6 +137,9 @@ fn gives_away(hint: Hint, answer: [Char]) -> Bool {
 fn all_hints(clue: Clue, worked: Worked?) -> List<Hint> {
   proved require says_all(clue, worked)
   claim every hint in result { is_about(hint, clue, worked) }
+  claim every move: Move {
+    result.has(:last_move(move)) == (worked is some(outermost) and is_move_of(move, outermost))
+  }
 
   steps = worked?.in_order() else []
   var found: List<Hint> = match clue.kind {
@@ -119,6 +155,9 @@ fn all_hints(clue: Clue, worked: Worked?) -> List<Hint> {
   if not devices.is_empty() { found.push(:devices(devices)) }
 
   for step in reverse steps {
+    invariant every hint in found { is_about(hint, clue, worked) }
+    invariant every hint in found { hint is not :last_move(_) }
+
     if not step.operation.is_source() and not step.quotes.is_empty() {
       found.push(:indicator(as_in_clue(step.quotes, clue.phrase), step.operation))
     }
@@ -126,6 +165,7 @@ fn all_hints(clue: Clue, worked: Worked?) -> List<Hint> {
 
   for step in steps {
     invariant every hint in found { is_about(hint, clue, worked) }
+    invariant every hint in found { hint is not :last_move(_) }
 
     if step.operation.is_source() {
       found.push(:source(as_in_clue(step.quotes, clue.phrase), step.operation, step.letters.size))
@@ -134,6 +174,8 @@ fn all_hints(clue: Clue, worked: Worked?) -> List<Hint> {
 
   found.push(pattern(clue.answer, at => at == 0))
   for step in steps {
+    invariant every hint in found { hint is not :last_move(_) }
+
     if step.operation != :literal {
       found.push(:piece(as_in_clue(step.quotes, clue.phrase), step.letters))
     }
@@ -145,6 +187,9 @@ fn all_hints(clue: Clue, worked: Worked?) -> List<Hint> {
 }
 
 fn move_of(step: Worked) -> Move? {
+  claim every move: Move { (result == move) == is_move_of(move, step) }
+  claim if result is some(move) { can_make(move, step.letters) }
+
   match (step.operation, step.inputs()) {
     (:anagram, [fodder]) => :rearrange(fodder)
     (:reverse, [word]) => :reverse(word)

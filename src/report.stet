@@ -2,7 +2,7 @@
 import unicode
 import ./checker { Findings, Verdict }
 import ./explanation
-import ./hints { Hint, keeps_back, may_quote, quoted_by }
+import ./hints { Hint, can_make, keeps_back, may_quote, quoted_by }
 import ./phrases { Phrase }
 import ./puzzle { Clue }
 import ./rules { is_in_clue, is_verbatim, quotations }
@@ -11,8 +11,9 @@ import ./wording { printable }
 
 pub type Style = explanation | hints(most: Int?)
 
-// A hint keeps the answer back, except that it may quote the clue's own text.
+// A hint keeps the answer back, except that it may quote the clue's own text. A last move is true.
 pub spec fn may_be_shown(hint: Hint, clue: Clue) -> Bool {
+  if hint is :last_move(move) and not can_make(move, clue.answer) { return false }
   keeps_back(hint, clue.answer) and every quote in quoted_by(hint) {
     is_in_clue(quote, clue) and is_verbatim(quote, clue.phrase)
   }
