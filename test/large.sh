@@ -30,6 +30,11 @@ expect_report "$(repeat 8 'x in abcde ')" "$(repeat 8 ABCDXE)" \
 expect_report "mad $(repeat 8 'x in abcde ')" "$(repeat 8 AXBCDE)" \
   "[anagram \"mad\" [join $(repeat 8 "$insertion")]]" 0 'The answer follows'
 
+# A reversal of the last of those ways, whose last move has to give that way.
+expect_report "up $(repeat 8 'x in abcde ')" "$(repeat 8 EXDCBA)" \
+  "[reverse \"up\" [join $(repeat 8 "$insertion")]]" 0 'The answer follows'
+grep -qF "Reverse $(repeat 8 ABCDXE)." out
+
 # A homophone of those eight, where the list pairs only the last of all the ways, or none of them.
 homophone="[homophone \"said\" [join $(repeat 8 "$insertion")]]"
 expect_report "said $(repeat 8 'x in abcde ')" Z "$homophone" 0 'The answer follows' \
