@@ -63,10 +63,8 @@
 - A quotation in a hint runs from the start of its first word to the end of its last, at the first
   place where the clue has those words. Control characters and unusual spaces are replaced, as in
   the clue's own line. The full explanation quotes as the workings do.
-- An outermost anagram, reversal, insertion or deletion gets a last-move hint, such as
-  `Put RPE inside CAT.`, with its parts as the full explanation shows them. It comes just before the
-  closing pattern, or last if there's none. If a part contains the answer, it's left out and isn't
-  counted. Each part is judged alone, so EEL still gets `Put E inside EL.`
+- A last-move hint (see README.md) that would give away the answer isn't counted, and nothing takes
+  its place. Each of its parts is judged alone, so EEL still gets `Put E inside EL.`
 - The fixed wording of a hint is the same whatever the answer, even if that's LETTERS or ANAGRAM.
 - Workings with a fault get no hints. Workings that only misuse words still get them.
 - A mistake in a file's syntax stops the run before any clue is checked, and so do input with no

@@ -99,6 +99,28 @@ Chosen letters don't need `= LETTERS`, and are shown as `middle letter of STONE`
 
 Whether a definition or an indicator is fair is still for the group to argue about.
 
+## The last move
+
+If the outermost step is one of these four, a hint says what to do with the pieces:
+
+| Outermost step | The hint |
+|-|-|
+| anagram | `Rearrange DIRTYROOM.` |
+| reversal | `Reverse STRESSED.` |
+| insertion | `Put RPE inside CAT.` |
+| deletion | `Take R out of FRIEND.` |
+
+Its letters are the ones that the full explanation shows for the step's parts. It comes just before
+the closing pattern, or last if the answer is too short to have one. So the hints for CARPET end:
+
+    Hint 10 of 13: Some of the pieces join to make RPE.
+    Hint 11 of 13: You get CAT from "animal".
+    Hint 12 of 13: Put RPE inside CAT.
+    Hint 13 of 13: The answer fits C _ R _ E _
+
+It's left out if one of the parts contains the answer, as `Take T out of PLANET.` would for PLANE,
+or `Reverse LEVEL.` for LEVEL.
+
 ## Kinds of clue
 
 A clue may have one `kind:` line, anywhere among its details, in upper or lower case.
@@ -164,13 +186,17 @@ follows holds for every kind of clue.
 
 **Hints**
 - The letters that a hint gives, as in `You get CAT`, never contain the answer, and a pattern always
-  leaves a square blank.
+  leaves a square blank. The two parts in `Put E inside EL.` count separately.
+- A last move is true: doing what it says, with the letters that it gives, can make the answer.
 - A hint may quote the clue's own words, even if they contain the answer: for STAR, it may say
   `Use the letters of "start".` It quotes nothing else. Each quotation is cut from the clue's text,
   at the first place that has its words, so `"chocoLATE Rabbits"` in the workings is quoted as
   `"chocolate rabbits"`. That control characters in it are replaced is only tested.
-- Both hold for every hint that a report puts into words, and a report of hints never includes the
-  explanation. Which hints are given, and their wording, are only tested.
+- All three hold for every hint that a report puts into words, and a report of hints never includes
+  the explanation. The wording of the hints is only tested.
+- The series of hints has a last move just if the outermost step is an anagram, a reversal, an
+  insertion or a deletion, and none of its parts contains the answer. It's that step's move, with
+  its own parts' letters. Which other hints are given is only tested.
 
 The proofs are about calls that return, so they don't rule out a crash. They take it as given that
 turning a literal's text into letters returns, and use the program's own code for that.
@@ -184,7 +210,8 @@ turning a literal's text into letters returns, and use the program's own code fo
 - All that's printed, the order of the hints, and the exit codes. Generated clues with every kind of
   step check that printed hints hold the answer only inside quotations from the clue, that those
   are the clue's own text however it and the workings are spelled, and that misused words are shown
-  in both styles, beside other faults.
+  in both styles, beside other faults. They also check that a last move is printed once, in its
+  place, with the letters that the explanation shows.
 - That a search for places that wasn't finished says so, and that very large inputs get a report.
 
 ## What's checked at run time
