@@ -154,64 +154,71 @@ An unknown kind, a second `kind:`, a line that the kind doesn't allow, or a doub
 only one quotation is a mistake in syntax.
 
 ## What's proved
-These hold for the steps, words and entries as they were read from the files. Workings are *sound*
-(src/rules.stet) if any length that's given is the answer's, every quotation is in the clue, and
-some choice of positions makes the answer, with each step obeying its rule, each literal having its
-own letters, each synonym or abbreviation on the list of its kind, and each homophone's two
-spellings paired by the list. An anagram uses exactly the same letters, counting repeats, in a
-different order, and an insertion has some of its container on each side. Odd, even, middle and
-outer letters are those in the table above, from a part that's long enough. A double definition has
-no steps, so in their place the synonym list has to give the answer for every definition. All that
-follows holds for every kind of clue.
+The proofs cover every kind of clue. They start after the files have been read and stop before the
+report is worded, so reading and printing are only tested. They don't rule out a crash.
+
+Workings are *sound* (src/rules.stet) if all of these hold:
+- The clue's length, if it has one, adds up to the answer's.
+- Every quotation is in the clue.
+- Some choice of positions makes the answer, with each step doing what the table of steps says. So
+  an anagram uses exactly the same letters, counting repeats, in a different order, and an insertion
+  has some of its container on each side.
+- Each synonym or abbreviation is on the list of its kind, and the list pairs each homophone's two
+  spellings.
+
+A double definition has no steps, so in their place the synonym list has to give the answer for
+every definition.
 
 **The verdict**
 - It only says that the answer follows, or that the letters work, if the workings are sound.
-- Sound workings are never called wrong, by a fault of any kind.
-- A clue is only left undecided if an inner synonym, abbreviation, anagram, hidden word or homophone
-  doesn't state its letters, or if an upper estimate of the letters to try (src/effort.stet) is over
-  ten million. It isn't for up to 25 steps with up to three insertions or deletions, if at most 25
-  letters go into any step. A part that doesn't state its letters counts as all that go into it.
-- Adding a synonym or an abbreviation to the word list adds just that entry, for its own kind and
-  direction. Adding a pair of homophones adds just that pair, in both directions.
+- Sound workings are never called wrong.
+- A clue is only left undecided if an inner step lacks the `= LETTERS` that it needs, or if trying
+  every position might mean writing over ten million letters (by the estimate in src/effort.stet).
+- That limit is never reached with up to 25 steps, up to three of them insertions or deletions, and
+  up to 25 letters going into each. For a part whose letters aren't given, count all that go into it.
+- Adding an entry to the word list adds nothing else. A synonym or an abbreviation is added for its
+  own kind and direction, and a pair of homophones for both directions.
 
 **The clue's words**
-- Every quotation that's in the clue, from a definition, a link or a step, is given one place there.
-  The words found to be unused or used twice are exactly those that no place covers, or that several
-  do. If there are any, the verdict isn't that the answer follows. A quotation that isn't in the
-  clue is always a fault.
-- If the search for places is finished, no other placing leaves fewer words unused, and no word is
-  blamed if some placing uses each one once.
-- That search is finished if the clue's words, times its quotations, times the ways to place the
-  quotations of several words, come to two million or less. Past that, words may be blamed unfairly.
+
+A clue may repeat words, so the program searches for the best place for each quotation.
+- A quotation that isn't in the clue is always a fault. Every other one is given one place there.
+- The words found to be unused are exactly those that no quotation then covers, and those found to
+  be used twice are exactly those that several do. If there are any, the verdict isn't that the
+  answer follows.
+- If the search finishes, no other placing leaves fewer words unused, and no word is blamed if some
+  placing uses each one once.
+- It finishes if the clue's words, times its quotations, times the ways to place the quotations of
+  several words, come to two million or less. Past that, words may be blamed unfairly.
 
 **Hints**
 - The letters that a hint gives, as in `You get CAT`, never contain the answer, and a pattern always
   leaves a square blank. The two parts in `Put E inside EL.` count separately.
+- A hint quotes only the clue's own text, from the first place that has those words. So
+  `"chocoLATE Rabbits"` in the workings is quoted as `"chocolate rabbits"`. That text may contain
+  the answer: for STAR, a hint may say `Use the letters of "start".`
 - A last move is true: doing what it says, with the letters that it gives, can make the answer.
-- A hint may quote the clue's own words, even if they contain the answer: for STAR, it may say
-  `Use the letters of "start".` It quotes nothing else. Each quotation is cut from the clue's text,
-  at the first place that has its words, so `"chocoLATE Rabbits"` in the workings is quoted as
-  `"chocolate rabbits"`. That control characters in it are replaced is only tested.
-- All three hold for every hint that a report puts into words, and a report of hints never includes
-  the explanation. The wording of the hints is only tested.
-- The series of hints has a last move just if the outermost step is an anagram, a reversal, an
-  insertion or a deletion, and none of its parts contains the answer. It's that step's move, with
-  its own parts' letters. Which other hints are given is only tested.
-
-The proofs are about calls that return, so they don't rule out a crash. They take it as given that
-turning a literal's text into letters returns, and use the program's own code for that.
+- A last move is worked out for an outermost anagram, reversal, insertion or deletion, from that
+  step's own parts, unless one of them contains the answer. No other step gets one. That it then
+  reaches the report is only tested.
+- A report of hints never includes the full explanation.
 
 ## What's only tested
-- Reading the files, including lengths, kinds and the list's entries, and turning text into letters
-  and words.
+- Reading the files, including lengths, kinds and the list's entries.
+- Turning text into letters and words. The proofs rely on that code for a literal's letters, and for
+  whether two words are the same.
 - That a clue is called wrong if one step is undecided and there's a fault elsewhere, even in
-  another step, and which step or entry a fault names. So is which of its two faults a bad anagram
-  gets, and that a double definition gets one fault for each missing synonym, in the order written.
-- All that's printed, the order of the hints, and the exit codes. Generated clues with every kind of
-  step check that printed hints hold the answer only inside quotations from the clue, that those
-  are the clue's own text however it and the workings are spelled, and that misused words are shown
-  in both styles, beside other faults. They also check that a last move is printed once, in its
-  place, with the letters that the explanation shows.
+  another step.
+- Which step or entry a fault names, which of its two faults a bad anagram gets, and that a double
+  definition gets one fault for each missing synonym, in the order written.
+- Which hints are given besides the last move, and that they're true, such as that a pattern shows
+  the right letters.
+- All that's printed, including the wording and order of the hints, and the exit codes. Generated
+  clues with every kind of step check that:
+  - printed hints hold the answer only inside quotations, and those are the clue's own text
+  - misused words are shown with the explanation and with hints, beside other faults
+  - a last move is printed once, in its place, with the letters that the explanation shows
+- That control characters in a clue are replaced before it's printed or quoted.
 - That a search for places that wasn't finished says so, and that very large inputs get a report.
 
 ## What's checked at run time
