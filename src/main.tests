@@ -1287,6 +1287,76 @@ test "a last move that would spell out the answer isn't printed or counted" with
   })
 }
 
+test "a file that starts with a comment is read, however its lines end" with scenarios {
+  with_tool(() => {
+    write_file("list", "# The list\rsynonym: \"rodents\" = RATS\r")
+    write_file(
+      "good",
+      """
+        clue: Rodents back, sun (4)
+        answer: STAR
+        definition: "sun"
+        workings: [reverse "back" [synonym "Rodents" = RATS]]
+
+        """,
+    )
+    write_file(
+      "disputed",
+      """
+        # Disputed
+        clue: Rats back, ruler (4)
+        answer: TSAR
+        definition: "ruler"
+        workings: [reverse "back" [literal "Rats"]]
+
+        """.replace("\n", "\r"),
+    )
+    write_file(
+      "mixed",
+      "# Mixed\u{2028}clue: Rats back, sun (4)\u{2029}answer: STAR # a note\u{85}"
+        + "definition: \"sun\" # another\u{b}# a page\u{c}"
+        + "workings: [reverse \"back\" # inner\r  [literal \"Rats\"]]\r\n",
+    )
+    expect run_command("list good disputed mixed") == CommandResult {
+      exit_code: 1,
+      stdout: """
+        Clue 1: Rodents back, sun (4)
+          Answer: STAR
+          Definition: "sun"
+          Wordplay:
+            "Rodents"  synonym        = RATS
+            "back"     RATS reversed  = STAR
+          The answer follows from the clue.
+
+        Clue 2: Rats back, ruler (4)
+          Answer: TSAR
+          Definition: "ruler"
+          The reversal at "back" can make STAR, but not TSAR.
+          The answer doesn't follow from these workings.
+
+        Clue 3: Rats back, sun (4)
+          Answer: STAR
+          Definition: "sun"
+          Wordplay:
+            "Rats"  as written     = RATS
+            "back"  RATS reversed  = STAR
+          The answer follows from the clue.
+
+        """,
+    }
+  })
+}
+
+test "a mistake's line number counts each line ending once" with scenarios {
+  with_tool(() => {
+    input = "# one\rclue: Rats back, sun (4)\r\nanswer: STAR\u{2028}definition: \"sun\"\n"
+      + "workings: [reverse \"back\" [literal \"Rats\"]]\roops\r"
+    result = run_command("", input: input)
+    expect result.exit_code == 2 and result.stdout == ""
+    expect result.stderr.starts_with("cryptic: standard input:6:1: expected clue:")
+  })
+}
+
 test "a line that the kind doesn't allow stops the run" with scenarios {
   with_tool(() => {
     input = """
