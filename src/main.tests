@@ -1,6 +1,8 @@
 // These tests run the real main on a simulated machine.
+import random { Rng }
 import server/scenarios { CommandResult, run_command, start_command, write_file }
 import ./helpers { carpet }
+import ./samples { sample_from }
 
 const rats = """
   clue: Celebrity rodents back (4)
@@ -1355,6 +1357,54 @@ test "a mistake's line number counts each line ending once" with scenarios {
     expect result.exit_code == 2 and result.stdout == ""
     expect result.stderr.starts_with("cryptic: standard input:6:1: expected clue:")
   })
+}
+
+// Two clues, with comments and blank lines. Half the time a line is broken in two, which makes all
+// sorts of faults and mistakes in syntax.
+fn any_file(edit rng: Rng, seed: u32) -> Text {
+  var text = "# Monday\n\n{carpet.replace("]]\n", "]]  # and then\n")}\n{sample_from(seed).file()}"
+  if rng.below(2) == 0 { text.insert(rng.below(text.size), "\n") }
+  text
+}
+
+const line_endings: List<Text> = [
+  "\n",
+  "\r\n",
+  "\r",
+  "\u{b}",
+  "\u{c}",
+  "\u{85}",
+  "\u{2028}",
+  "\u{2029}",
+]
+
+fn with_any_line_endings(edit rng: Rng, text: Str) -> Text {
+  var mixed = ""
+  for character in text.chars {
+    if character == '\n' {
+      // An LF straight after a CR wouldn't be a second ending.
+      endings = if mixed.ends_with("\r") { line_endings[1..] } else { line_endings[..] }
+      mixed.add(endings[rng.below(endings.size)])
+    } else {
+      mixed.push_char(character)
+    }
+  }
+
+  mixed
+}
+
+fn expect_same_results(one: Str, other: Str) {
+  with_tool(() => {
+    for style in ["", "--hints"] {
+      expect run_command(style, input: one) == run_command(style, input: other)
+    }
+  })
+}
+
+test "line endings never change a report, a message or an exit code" (seed: u32) with scenarios {
+  var rng = random.new(seed)
+  text = any_file(edit rng, seed)
+  expect_same_results(with_any_line_endings(edit rng, text), text)
 }
 
 test "a line that the kind doesn't allow stops the run" with scenarios {
