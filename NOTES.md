@@ -25,6 +25,7 @@
    spell it. It may do so even if that text contains the answer.
 9. The last-move hint is true: doing what it says, with the letters that it gives, can make the
    answer. It never changes the wording or the order of the other hints.
+10. Which line endings a file has never changes a report or an exit code.
 
 ## Other rules
 - Case, accents, spaces and punctuation don't count as letters. Digits do. Ø and Ł are O and L,

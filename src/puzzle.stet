@@ -34,7 +34,7 @@ type Detail = answer | kind | definition | link | workings
 
 // Adds a file's clues and entries to those that were read before.
 pub fn Puzzle.read(edit self, text: Str) {
-  plain = with_plain_spaces(text.trim_prefix("\u{feff}"))
+  plain = with_plain_spaces(with_plain_line_endings(text.trim_prefix("\u{feff}")))
   var input = scan.new(plain, scan.Comments { line: "#" })
   var draft: Draft? = none
   while input.skip_to_token() is not none {
@@ -53,6 +53,15 @@ pub fn Puzzle.read(edit self, text: Str) {
   }
 
   if draft is some(last) { @clues.push(last.finish(input)) }
+}
+
+// The scanner, and all that reads from it, only knows LF.
+fn with_plain_line_endings(text: Str) -> Text {
+  unicode.split_where(text.replace("\r\n", "\n"), ends_line).join("\n")
+}
+
+fn ends_line(character: Char) -> Bool {
+  character is '\n' | '\r' | '\u{b}' | '\u{c}' | '\u{85}' | '\u{2028}' | '\u{2029}'
 }
 
 // Text that's pasted in may have no-break spaces, which look like any other.
