@@ -100,9 +100,9 @@ pub proof fn adds_no_letters(operation: Operation, inputs: [Letters], made: [Cha
   joining_keeps_letters(inputs)
 }
 
-// A choice of letters can't bring in a letter, or pass off its whole part as a choice.
+// A hidden word or a choice of letters can't bring in a letter, or pass off its whole part as one.
 pub proof fn choosing_only_drops_letters(operation: Operation, word: Letters, made: [Char]) {
-  require operation is :odd | :even | :middle | :outer, follows(operation, [word], made)
+  require operation is :hidden | :odd | :even | :middle | :outer, follows(operation, [word], made)
   claim made.size < word.size and every letter in made { word.has(letter) }
 }
 

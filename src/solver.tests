@@ -272,6 +272,38 @@ test "an anagram needs some way of making its part that it changes, at any depth
   }
 }
 
+test "a hidden word needs some way of making its part that has more to it, at any depth" (
+  moves: Moves,
+  is_inner: Bool,
+) {
+  part = model_of(moves)
+  for word in part.makes.keys().first_items(10) {
+    for made in [word, word[1..], word[..word.size - 1], word[1..] + "A", word + "A"] {
+      if made == "" { continue }
+
+      hidden = "[hidden \"x\" {part.workings} = {made}]"
+      var input = scan.new(if is_inner { "[first \"y\" {hidden}]" } else { hidden })
+      step = workings.read_step(edit input)
+      answer = letters_of(if is_inner { made[..1] } else { made })
+      is_hidden = part.makes.any(way => way != made and way.contains(made))
+
+      _ = solve(step, answer, homophone_list()) catch stuck {
+        expect not is_hidden
+        fault = faults.describe(:stuck(stuck), answer)
+        if part.makes.has(made) {
+          expect fault == "The hidden word at \"x\" leaves out no letter of {made}."
+        } else {
+          expect fault.starts_with("The hidden word at \"x\" can't find {made}, in one piece")
+        }
+
+        continue
+      }
+
+      expect is_hidden
+    }
+  }
+}
+
 test "a homophone shows the way of making its part that the list pairs, at any depth" {
   part = `[insert "in" [literal "ba"] into [literal "aba"]]`
   expect solved("[homophone \"x\" {part}]", "BBA") == "BA ABA ABABA BBA"
