@@ -26,6 +26,7 @@
 9. The last-move hint is true: doing what it says, with the letters that it gives, can make the
    answer. It never changes the wording or the order of the other hints.
 10. Which line endings a file has never changes a report or an exit code.
+11. A hidden word is only accepted if it's shorter than its part.
 
 ## Other rules
 - Case, accents, spaces and punctuation don't count as letters. Digits do. Ø and Ł are O and L,
@@ -56,6 +57,8 @@
 - If an anagram's part can be made in several ways, one with the same letters in another order is
   enough, and the explanation shows it. If there's none, the fault is that no letter moves if one of
   the ways is the anagram's own result. Otherwise it names the first way.
+- A hidden word's fault is that it leaves out no letter if one of the ways of making its part is the
+  result itself. Otherwise it's that the result can't be found.
 - If trying every position would mean writing more than about ten million letters, the clue is left
   undecided, with a request for `= LETTERS` on its inner steps. So is a clue with an inner synonym,
   abbreviation, anagram, hidden word or homophone that doesn't give its letters. Both exit with 1,

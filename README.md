@@ -62,7 +62,7 @@ clue's words.
 | `[synonym "animal" = CAT]` | CAT, if the list gives it |
 | `[abbreviation "right" = R]` | R, if the list gives it |
 | `[anagram "mixed" A = LETTERS]` | exactly A's letters, in the order given, which has to differ from A's |
-| `[hidden "some" A = LETTERS]` | an unbroken run of A's letters |
+| `[hidden "some" A = LETTERS]` | an unbroken run of A's letters, but not all of them. It may start or end where A does |
 | `[join A B …]` | the parts, one after another |
 | `[reverse "back" A]` | A backwards |
 | `[insert "in" A into B]` | A strictly inside B, at any position |
@@ -164,8 +164,8 @@ Workings are *sound* (src/rules.stet) if all of these hold:
 - The clue's length, if it has one, adds up to the answer's.
 - Every quotation is in the clue.
 - Some choice of positions makes the answer, with each step doing what the table of steps says. So
-  an anagram uses exactly the same letters, counting repeats, in a different order, and an insertion
-  has some of its container on each side.
+  an anagram uses exactly the same letters, counting repeats, in a different order, an insertion has
+  some of its container on each side, and a hidden word is shorter than its part.
 - Each synonym or abbreviation is on the list of its kind, and the list pairs each homophone's two
   spellings.
 
@@ -213,8 +213,8 @@ A clue may repeat words, so the program searches for the best place for each quo
   whether two words are the same.
 - That a clue is called wrong if one step is undecided and there's a fault elsewhere, even in
   another step.
-- Which step or entry a fault names, which of its two faults a bad anagram gets, and that a double
-  definition gets one fault for each missing synonym, in the order written.
+- Which step or entry a fault names, which of its two faults a bad anagram or hidden word gets, and
+  that a double definition gets one fault for each missing synonym, in the order written.
 - Which hints are given besides the last move, and that they're true, such as that a pattern shows
   the right letters.
 - All that's printed, including the wording and order of the hints, and the exit codes. Generated

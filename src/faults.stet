@@ -46,6 +46,8 @@ fn describe_dead_end(dead_end: DeadEnd) -> Text {
     (:anagram, some(wanted)) if dead_end.tried.any(inputs => inputs[0] == wanted) =>
       "moves no letter of {spell(wanted)}."
     (:anagram, some(wanted)) => bad_anagram(dead_end.tried[0][0], wanted)
+    (:hidden, some(wanted)) if dead_end.tried.any(inputs => inputs[0] == wanted) =>
+      "leaves out no letter of {spell(wanted)}."
     (:hidden, some(wanted)) =>
       "can't find {spell(wanted)}, in one piece, in {options(dead_end, 0)}."
     (:homophone, some(wanted)) =>

@@ -47,7 +47,7 @@ pub spec fn follows(operation: Operation, inputs: [Letters], made: [Char]) -> Bo
     :delete => inputs is [removed, whole] and is_deletion(removed, whole, made)
     :behead => inputs is [word] and word.size > 0 and made == word[1..]
     :curtail => inputs is [word] and word.size > 0 and made == word[..word.size - 1]
-    :hidden => inputs is [text] and has_run(text, made)
+    :hidden => inputs is [text] and has_run(text, made) and made != text
     :first => made.size == inputs.size and every at, word in inputs { word.first() == made[at] }
     :last => made.size == inputs.size and every at, word in inputs { word.last() == made[at] }
     :homophone => inputs.size == 1
@@ -147,7 +147,7 @@ fn candidates(operation: Operation, inputs: [Letters], wanted: Letters?) -> List
     (:delete, [removed, whole], _) => deletions(removed, whole)
     (:behead, [word], _) if word.size > 0 => [copy word[1..]]
     (:curtail, [word], _) if word.size > 0 => [copy word[..word.size - 1]]
-    (:hidden, [text], some(made)) if find_run(text, made) is not none => [made]
+    (:hidden, [text], some(made)) if made != text and find_run(text, made) is not none => [made]
     (:first, _, _) if not inputs.has([]) => [inputs.map(word => word[0])]
     (:last, _, _) if not inputs.has([]) => [inputs.map(word => word[word.size - 1])]
     (:homophone, [_], some(made)) => [made]

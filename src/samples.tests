@@ -40,10 +40,11 @@ fn any_step(edit rng: Rng, word: Str, depth: Int) -> Sample {
   size = letters.size
   at = rng.below(size)
   rotated = letters[at..] + letters[..at]
+  run = letters[at / 2..at + 1]
   match rng.below(14) {
     0 => around("reverse", word, part, letters.bytes.reversed().utf8_lossy())
     1 if rotated != letters => stating(around("anagram", word, part, rotated))
-    2 => stating(around("hidden", word, part, letters[at / 2..at + 1]))
+    2 if run != letters => stating(around("hidden", word, part, run))
     3 if size > 1 => around("behead", word, part, letters[1..])
     4 if size > 1 => around("curtail", word, part, letters[..size - 1])
     5 if at % 2 == 0 => around("first", word, part, letters[..1])

@@ -360,7 +360,8 @@ test "a step that goes wrong is found, wherever the unknown steps are" (
   part = below.map(unknown => "[join {unknown_step(unknown)} {model.workings} = {made}]")
     else model.workings
   letters = if is_wrong { made + "X" } else { made }
-  var text = "[hidden \"x\" [reverse \"x\" [reverse \"x\" {part}]] = {letters}]"
+  longer = "[join [literal \"z\"] [reverse \"x\" [reverse \"x\" {part}]]]"
+  var text = "[hidden \"x\" {longer} = {letters}]"
   for setting in settings { text = set_in(setting, text) }
 
   outcome = solved("[join {text} {unknown_step(:synonym)}]", "AB")
