@@ -1491,6 +1491,110 @@ test "a hidden word that's its whole part is a fault, at any depth" with scenari
   })
 }
 
+test "an invisible character doesn't fail a right clue, or hide a wrong length" with scenarios {
+  with_tool(() => {
+    input = """
+      clue: Rats back, sun (4)\u{200b}
+      answer: STAR
+      definition: "sun"
+      workings: [reverse "back" [literal "Rats"]]
+
+      clue: Rats back, sun (5)\u{200b}
+      answer: STAR
+      definition: "sun"
+      workings: [reverse "back" [literal "Rats"]]
+
+      \u{feff}clue: Ra\u{200b}ts ba\u{ad}ck, sun (\u{2060}4)\u{200e}
+      answer: STAR
+      definition: "s\u{200d}un"
+      workings: [reverse "back" [literal "Rats"]]\u{200b}
+      """
+    expect run_command("", input: input) == CommandResult {
+      exit_code: 1,
+      stdout: """
+        Clue 1: Rats back, sun (4)
+          Answer: STAR
+          Definition: "sun"
+          Wordplay:
+            "Rats"  as written     = RATS
+            "back"  RATS reversed  = STAR
+          The answer follows from the clue.
+
+        Clue 2: Rats back, sun (5)
+          Answer: STAR
+          Definition: "sun"
+          Wordplay:
+            "Rats"  as written     = RATS
+            "back"  RATS reversed  = STAR
+          The clue asks for 5 letters, but STAR has 4.
+          The answer doesn't follow from these workings.
+
+        Clue 3: Rats back, sun (4)
+          Answer: STAR
+          Definition: "sun"
+          Wordplay:
+            "Rats"  as written     = RATS
+            "back"  RATS reversed  = STAR
+          The answer follows from the clue.
+
+        """,
+    }
+  })
+}
+
+test "hints have no invisible characters, and faulty workings get no advice" with scenarios {
+  with_tool(() => {
+    input = """
+      clue: Ra\u{200b}ts back, sun (4)\u{200b}
+      answer: STAR
+      definition: "sun"
+      workings: [reverse "back" [literal "Rats"]]
+
+      clue: Rats back, sun (5)\u{200b}
+      answer: STAR
+      definition: "sun"
+      workings: [reverse "back" [literal "Rats"]]
+
+      clue: Leaders of big angry dogs, evil (3)
+      answer: BAD
+      definition: "evil"
+      workings: [first "Leaders of" [literal "big angry dogs"]]
+
+      clue: Some stop, halt (4)
+      answer: STOP
+      definition: "halt"
+      workings: [hidden "Some" [literal "stop"]]
+      """
+    expect run_command("--hints", input: input) == CommandResult {
+      exit_code: 1,
+      stdout: """
+        Clue 1: Rats back, sun (4)
+          Hint 1 of 7: Look for the definition in "sun".
+          Hint 2 of 7: The wordplay has a reversal.
+          Hint 3 of 7: There's a reversal at "back".
+          Hint 4 of 7: Use the letters of "Rats".
+          Hint 5 of 7: The answer fits S _ _ _
+          Hint 6 of 7: Reverse RATS.
+          Hint 7 of 7: The answer fits S _ A _
+          The answer follows from the clue.
+
+        Clue 2: Rats back, sun (5)
+          There are no hints for this clue. Leave out --hints to see what's wrong.
+          The answer doesn't follow from these workings.
+
+        Clue 3: Leaders of big angry dogs, evil (3)
+          There are no hints for this clue. Leave out --hints to see what's wrong.
+          The answer doesn't follow from these workings.
+
+        Clue 4: Some stop, halt (4)
+          There are no hints for this clue. Leave out --hints to see what's wrong.
+          The answer doesn't follow from these workings.
+
+        """,
+    }
+  })
+}
+
 test "a line that the kind doesn't allow stops the run" with scenarios {
   with_tool(() => {
     input = """
