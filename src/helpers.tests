@@ -1,3 +1,4 @@
+import unicode
 import ./checker { Findings }
 import ./puzzle { Clue, Puzzle }
 
@@ -20,4 +21,11 @@ pub fn checked(text: Str) -> (Clue, Findings) {
   var read = Puzzle {}
   read.read(text)
   (read.clues[0], checker.check(read.clues[0], read.word_list))
+}
+
+pub fn characters_in(category: unicode.Category) -> List<Char> {
+  List
+    .filled_by(0x110000, code => Char.of(u32(code)))
+    .filter_map(character => character)
+    .filter(character => unicode.category(character) == category)
 }

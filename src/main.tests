@@ -1,7 +1,8 @@
 // These tests run the real main on a simulated machine.
 import random { Rng }
 import server/scenarios { CommandResult, run_command, start_command, write_file }
-import ./helpers { carpet }
+import ./helpers { carpet, characters_in }
+import ./letters { spell }
 import ./samples { sample_from }
 
 const rats = """
@@ -1405,6 +1406,35 @@ test "line endings never change a report, a message or an exit code" (seed: u32)
   var rng = random.new(seed)
   text = any_file(edit rng, seed)
   expect_same_results(with_any_line_endings(edit rng, text), text)
+}
+
+const format_characters: List<Char> = characters_in(:format)
+
+// Puts runs of them anywhere, even between a CR and its LF.
+fn with_format_characters(edit rng: Rng, text: Str) -> Text {
+  var pasted = ""
+  for character in text.chars {
+    while rng.below(3) == 0 {
+      pasted.push_char(format_characters[rng.below(format_characters.size)])
+    }
+
+    pasted.push_char(character)
+  }
+
+  pasted
+}
+
+test "format characters never change a report, a message or an exit code" (seed: u32)
+    with scenarios {
+  var rng = random.new(seed)
+  text = with_any_line_endings(edit rng, any_file(edit rng, seed))
+  expect_same_results(with_format_characters(edit rng, text), text)
+}
+
+test "every format character counts for nothing, at every place in a file" with scenarios {
+  text = "# Monday\r\n{carpet}\r\n{each("", "oops")}"
+  all = spell(format_characters)
+  expect_same_results(all + text.chars.map(character => "{character}{all}").join(""), text)
 }
 
 test "a hidden word that's its whole part is a fault, at any depth" with scenarios {

@@ -1,3 +1,4 @@
+import ./helpers { characters_in }
 import ./letters { letters_of, spell }
 
 const sample = """
@@ -59,13 +60,6 @@ test "a length is taken off the end of a clue" {
   expect split_length("A (9223372036854775807,1)").1 is none
   line = each("Pudding", "Pudding (cold)", "Pudding ()", "(8) Pudding", "A (99999999999999999999)")
   expect split_length(line) == (line, none)
-}
-
-fn characters_in(category: unicode.Category) -> List<Char> {
-  List
-    .filled_by(0x10000, code => Char.of(u32(code)))
-    .filter_map(character => character)
-    .filter(character => unicode.category(character) == category)
 }
 
 test "a length may have any kind of dash" {
