@@ -22,10 +22,12 @@
 7. In every kind of clue, the letters that a hint gives never contain the answer, and a pattern
    never fills every square.
 8. A hint quotes only text that stands in the clue, character for character, however the workings
-   spell it. It may do so even if that text contains the answer.
+   spell it. It may do so even if that text contains the answer. Format characters are no part of
+   the clue's text.
 9. The last-move hint is true: doing what it says, with the letters that it gives, can make the
    answer. It never changes the wording or the order of the other hints.
-10. Which line endings a file has never changes a report or an exit code.
+10. Which line endings a file has, and any format characters in it, never change a report or an
+    exit code.
 11. A hidden word is only accepted if it's shorter than its part.
 
 ## Other rules
@@ -50,7 +52,8 @@
 - A double definition's quotations may share a `definition:` line. Each is a whole definition.
 - In a length's ending, "words" may be in any case. The count before it is one word as a clue's
   words go, so (7, twenty-one words) isn't a length. Nor is (7, one word).
-- Any kind of space, such as a no-break one, is read as a plain space.
+- Any kind of space, such as a no-break one, is read as a plain space. A zero-width one is a format
+  character, so it doesn't part two words. Nor does a message's column count format characters.
 - A deletion takes one unbroken run.
 - Every step has to make at least one letter.
 - Only the first step whose letters go wrong is reported. All other faults are reported together.

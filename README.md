@@ -15,7 +15,9 @@ the Nth. It exits with 0 if every answer follows, 1 if any clue has a problem, 2
 be read, and 3 if the output can't be written.
 
 A line ends at LF, CR LF, a lone CR, U+000B, U+000C, U+0085, U+2028 or U+2029, in any mix. Line
-numbers in messages count each ending once.
+numbers in messages count each ending once. Unicode's format characters (category Cf), such as
+zero-width spaces, soft hyphens, direction marks and byte-order marks, count for nothing anywhere in
+a file, and are never printed.
 
 ## Writing the workings
 
@@ -208,7 +210,7 @@ A clue may repeat words, so the program searches for the best place for each quo
 
 ## What's only tested
 - Reading the files, including lengths, kinds and the list's entries. Generated files check that
-  line endings change nothing.
+  line endings and format characters change nothing.
 - Turning text into letters and words. The proofs rely on that code for a literal's letters, and for
   whether two words are the same.
 - That a clue is called wrong if one step is undecided and there's a fault elsewhere, even in

@@ -52,11 +52,9 @@ pub fn Phrase.excerpt(self, start: Size, end: Size) -> Phrase {
   }
 }
 
-// Text that's pasted in may have accents as separate characters, and soft hyphens.
+// Text that's pasted in may have accents as separate characters.
 fn continues_word(character: Char) -> Bool {
-  is_letter_or_digit(character)
-    or character == '\u{ad}'
-    or unicode.category(character) is :nonspacing_mark | :spacing_mark
+  is_letter_or_digit(character) or unicode.category(character) is :nonspacing_mark | :spacing_mark
 }
 
 // A symbol is a word of its own, because it can stand for letters, as "£" does for L. Numerals

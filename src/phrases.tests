@@ -2,7 +2,7 @@ fn keys_of(text: Str) -> Text { Phrase(text).keys().join(" ") }
 
 test "words are compared without case, accents or punctuation" {
   expect keys_of("“Café, perhaps?” — No!") == "CAFE PERHAPS NO"
-  expect keys_of("cre\u{300}me bru\u{ad}lée") == "CREME BRULEE"
+  expect keys_of("cre\u{300}me brulée") == "CREME BRULEE"
   expect keys_of(" ... ") == ""
 }
 

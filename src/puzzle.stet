@@ -34,7 +34,7 @@ type Detail = answer | kind | definition | link | workings
 
 // Adds a file's clues and entries to those that were read before.
 pub fn Puzzle.read(edit self, text: Str) {
-  plain = with_plain_spaces(with_plain_line_endings(text.trim_prefix("\u{feff}")))
+  plain = plain_text(text)
   var input = scan.new(plain, scan.Comments { line: "#" })
   var draft: Draft? = none
   while input.skip_to_token() is not none {
@@ -55,18 +55,28 @@ pub fn Puzzle.read(edit self, text: Str) {
   if draft is some(last) { @clues.push(last.finish(input)) }
 }
 
-// The scanner, and all that reads from it, only knows LF.
-fn with_plain_line_endings(text: Str) -> Text {
-  unicode.split_where(text.replace("\r\n", "\n"), ends_line).join("\n")
+// Text that's pasted in may have characters that can't be seen, or that look like others. This
+// drops the format characters, such as zero-width spaces, and leaves one kind of space and one line
+// ending, so that no other code has to know about them.
+fn plain_text(text: Str) -> Text {
+  var plain = "", is_after_cr = false
+  for character in text.chars {
+    match unicode.category(character) {
+      :format => continue  // It doesn't even part a CR from its LF.
+      :space_separator => plain.push(' ')
+      _ if character == '\n' and is_after_cr => {}
+      _ if ends_line(character) => plain.push('\n')
+      else => plain.push_char(character)
+    }
+
+    is_after_cr = character == '\r'
+  }
+
+  plain
 }
 
 fn ends_line(character: Char) -> Bool {
   character is '\n' | '\r' | '\u{b}' | '\u{c}' | '\u{85}' | '\u{2028}' | '\u{2029}'
-}
-
-// Text that's pasted in may have no-break spaces, which look like any other.
-fn with_plain_spaces(text: Str) -> Text {
-  unicode.split_where(text, character => unicode.category(character) == :space_separator).join(" ")
 }
 
 fn read_label(edit input: Scanner) -> Label {
