@@ -1625,6 +1625,86 @@ test "hints have no invisible characters, and faulty workings get no advice" wit
   })
 }
 
+test "a length may have an apostrophe straight before or after a number" with scenarios {
+  with_tool(() => {
+    input = """
+      clue: Mad mean dials, flirt (6',3)
+      answer: LADIES' MAN
+      definition: "flirt"
+      workings: [anagram "Mad" [literal "mean dials"]]
+
+      clue: Mad mean dials, flirt (7’, 3)
+      answer: LADIES' MAN
+      definition: "flirt"
+      workings: [anagram "Mad" [literal "mean dials"]]
+
+      clue: Mad cork, Lorn, L, music (4-'1'-4)
+      answer: ROCK 'N' ROLL
+      definition: "music"
+      workings: [anagram "Mad" [literal "cork, Lorn, L"]]
+
+      clue: Sit back, it is ('3)
+      answer: 'TIS
+      definition: "it is"
+      workings: [reverse "back" [literal "Sit"]]
+
+      clue: Mad mean dials, flirt (6,',3)
+      answer: LADIES' MAN
+      definition: "flirt"
+      workings: [anagram "Mad" [literal "mean dials"]]
+      """
+    expect run_command("", input: input) == CommandResult {
+      exit_code: 1,
+      stdout: """
+        Clue 1: Mad mean dials, flirt (6',3)
+          Answer: LADIESMAN
+          Definition: "flirt"
+          Wordplay:
+            "mean dials"  as written            = MEANDIALS
+            "Mad"         anagram of MEANDIALS  = LADIESMAN
+          The answer follows from the clue.
+
+        Clue 2: Mad mean dials, flirt (7’, 3)
+          Answer: LADIESMAN
+          Definition: "flirt"
+          Wordplay:
+            "mean dials"  as written            = MEANDIALS
+            "Mad"         anagram of MEANDIALS  = LADIESMAN
+          The clue asks for 10 letters, but LADIESMAN has 9.
+          The answer doesn't follow from these workings.
+
+        Clue 3: Mad cork, Lorn, L, music (4-'1'-4)
+          Answer: ROCKNROLL
+          Definition: "music"
+          Wordplay:
+            "cork, Lorn, L"  as written            = CORKLORNL
+            "Mad"            anagram of CORKLORNL  = ROCKNROLL
+          The answer follows from the clue.
+
+        Clue 4: Sit back, it is ('3)
+          Answer: TIS
+          Definition: "it is"
+          Wordplay:
+            "Sit"   as written    = SIT
+            "back"  SIT reversed  = TIS
+          The answer follows from the clue.
+
+        Clue 5: Mad mean dials, flirt (6,',3)
+          Answer: LADIESMAN
+          Definition: "flirt"
+          Wordplay:
+            "mean dials"  as written            = MEANDIALS
+            "Mad"         anagram of MEANDIALS  = LADIESMAN
+          Unused: "6", "3"
+            Mad mean dials, flirt (6,',3)
+                                   ^   ^
+          The letters work, but each word of the clue should be used exactly once.
+
+        """,
+    }
+  })
+}
+
 test "a line that the kind doesn't allow stops the run" with scenarios {
   with_tool(() => {
     input = """
