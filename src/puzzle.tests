@@ -1,3 +1,4 @@
+import random { Rng }
 import ./helpers { characters_in }
 import ./letters { letters_of, spell }
 
@@ -68,8 +69,10 @@ test "a length may have any kind of dash" {
   }
 }
 
+const apostrophes = "'’‘‛`´′＇ʹʻʼʽʾʿˈˊ՚❛❜\u{2035}\u{ff40}\u{2cb}\u{5f3}\u{7f4}\u{7f5}"
+
 test "a length may have any kind of apostrophe" {
-  for apostrophe in "'’‘‛`´′＇ʹʻʼʽʾʿˈˊ՚❛❜\u{2035}\u{ff40}\u{2cb}\u{5f3}\u{7f4}\u{7f5}".chars {
+  for apostrophe in apostrophes.chars {
     expect split_length("Hour (1{apostrophe}5)") == ("Hour ", 6)
   }
 }
@@ -93,6 +96,8 @@ table Count | text: Str {
 data Length { first: u8, others: List<(Separator, u8)>, count: Count?, padding: Padding }
 type Padding = Int where 0 <= it <= 2
 
+fn Length.total(self) -> Int { Int(@first) + @others.sum(((_, number)) => Int(number)) }
+
 fn Length.pieces(self) -> List<Text> {
   var pieces: List<Text> = ["{@first}"]
   for (separator, number) in @others { pieces += ["{separator.text}", "{number}"] }
@@ -106,8 +111,39 @@ fn clue_ending_in(pieces: [Text], padding: Padding) -> Text {
 }
 
 test "a length of any form is the total of its numbers, without its ending" (length: Length) {
-  total = Int(length.first) + length.others.sum(((_, number)) => Int(number))
-  expect split_length(clue_ending_in(length.pieces(), length.padding)) == ("Drink (hot) ", total)
+  line = clue_ending_in(length.pieces(), length.padding)
+  expect split_length(line) == ("Drink (hot) ", length.total())
+}
+
+// Gives some of the numbers an apostrophe of any kind, straight before them, after them or both.
+fn with_apostrophes(pieces: [Text], seed: u32) -> List<Text> {
+  var rng = random.new(seed)
+  pieces.map(piece => {
+    if not piece[0].is_digit() { return piece }
+    number = piece.trim()
+    "{any_apostrophe(edit rng)}{number}{any_apostrophe(edit rng)}{piece[number.size..]}"
+  })
+}
+
+fn any_apostrophe(edit rng: Rng) -> Text {
+  kinds = apostrophes.char_list()
+  if rng.below(2) == 0 { "" } else { "{kinds[rng.below(kinds.size)]}" }
+}
+
+test "an apostrophe beside any number never changes a length" (length: Length, seed: u32) {
+  marked = clue_ending_in(with_apostrophes(length.pieces(), seed), length.padding)
+  expect split_length(marked) == ("Drink (hot) ", length.total())
+}
+
+test "an apostrophe beside a number doesn't make a length of anything else" (
+  length: Length,
+  seed: u32,
+  position: u8,
+) {
+  var pieces = with_apostrophes(length.pieces(), seed)
+  pieces.insert(Int(position) % (pieces.size + 1), each(",,", ",',", ", ' ,", "-'-", " or so "))
+  line = clue_ending_in(pieces, length.padding)
+  expect split_length(line) == (line, none)
 }
 
 test "a length with anything else in it stays among the words" (length: Length, position: u8) {
