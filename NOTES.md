@@ -29,6 +29,7 @@
 10. Which line endings a file has, and any format characters in it, never change a report or an
     exit code.
 11. A hidden word is only accepted if it's shorter than its part.
+12. An apostrophe straight before or after a number never stops a length from being checked.
 
 ## Other rules
 - Case, accents, spaces and punctuation don't count as letters. Digits do. Ø and Ł are O and L,
@@ -51,7 +52,8 @@
   `all-in-one` needs its two plain hyphens.
 - A double definition's quotations may share a `definition:` line. Each is a whole definition.
 - In a length's ending, "words" may be in any case. The count before it is one word as a clue's
-  words go, so (7, twenty-one words) isn't a length. Nor is (7, one word).
+  words go, so (7, twenty-one words) isn't a length. Nor is (7, one word). A count in digits may
+  have an apostrophe beside it, like any other number.
 - Any kind of space, such as a no-break one, is read as a plain space. A zero-width one is a format
   character, so it doesn't part two words. Nor does a message's column count format characters.
 - A deletion takes one unbroken run.

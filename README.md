@@ -54,9 +54,10 @@ a `clue:` line or in a quotation.
 
 A length goes in round brackets at the end of the clue, and is checked by its total. Its numbers may
 be parted by a comma, any kind of dash or apostrophe, or spaces alone: (7), (4,3), (4-3), (1'5) or
-(4 3). It may end with a comma, one word or number, and `words`, as in (7, two words) or
-(7, 2 words). That ending is neither added up nor checked. Anything else in brackets is among the
-clue's words.
+(4 3). An apostrophe may also stand straight before or after any number, as in (6',3), (4-'1'-4) or
+('3). A length may end with a comma, one word or number, and `words`, as in (7, two words) or
+(7, 2 words). That ending is neither added up nor checked. Anything else in brackets, such as (4,,3)
+or (4,',3), is among the clue's words.
 
 | Step | Makes |
 |-|-|

@@ -202,13 +202,14 @@ fn Draft.start_of(self, wanted: Detail) -> Size? {
   start
 }
 
-// Takes a length such as (7), (4,3), (4 3) or (7, two words) off the end of a clue, and adds it up.
-// Anything else in brackets is left among the clue's words.
+// Takes a length such as (7), (4,3), (6',3) or (7, two words) off the end of a clue, and adds it
+// up. Anything else in brackets is left among the clue's words.
 fn split_length(line: Str) -> (Str, Int?) {
   (text, some(bracketed)) = line.cut_last('(') else return (line, none)
   inside = bracketed.strip_suffix(")") else return (line, none)
+  length = without_attached_apostrophes(without_word_count(inside))
   var total = 0
-  for numbers in unicode.split_where(without_word_count(inside), separates_lengths) {
+  for numbers in unicode.split_where(length, separates_lengths) {
     if numbers.is_blank() { return (line, none) }
     for number in numbers.words() {
       size = number.to_int() else return (line, none)
@@ -222,9 +223,25 @@ fn split_length(line: Str) -> (Str, Int?) {
 // Takes an ending such as ", two words" or ", 2 words" off a length.
 fn without_word_count(length: Str) -> Str {
   (numbers, some(ending)) = length.cut_last(',') else return length
-  [count, noun] = ending.words().list() else return length
+  [written, noun] = ending.words().list() else return length
+  count = without_attached_apostrophes(written).trim()
   is_one_word = Phrase(count).words is [word] and word.start == 0 and word.end == count.size
   if is_one_word and noun.equals_no_case_ascii("words") { numbers } else { length }
+}
+
+// Puts a space for each apostrophe that's straight before or after a number, as in (6',3). Any
+// other apostrophe has to part two numbers, as a comma does.
+fn without_attached_apostrophes(length: Str) -> Text {
+  characters = length.char_list()
+  var plain = ""
+  for at, character in characters {
+    is_attached = [at - 1, at + 1].any(
+      beside => characters.get(beside) is some(other) and unicode.is_digit(other)
+    )
+    plain.push_char(if is_attached and is_apostrophe(character) { ' ' } else { character })
+  }
+
+  plain
 }
 
 fn separates_lengths(character: Char) -> Bool {

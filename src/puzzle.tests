@@ -130,6 +130,11 @@ fn any_apostrophe(edit rng: Rng) -> Text {
   if rng.below(2) == 0 { "" } else { "{kinds[rng.below(kinds.size)]}" }
 }
 
+test "an apostrophe may be beside a number, whatever parts it from the next" {
+  inside = each("7'", "'7", "4''3", "4'''3", "4' ' '3", "4 ' 3", "2-'1'-4", "'7', '2' words")
+  expect split_length("Tea ({inside})") == ("Tea ", 7)
+}
+
 test "an apostrophe beside any number never changes a length" (length: Length, seed: u32) {
   marked = clue_ending_in(with_apostrophes(length.pieces(), seed), length.padding)
   expect split_length(marked) == ("Drink (hot) ", length.total())
@@ -172,8 +177,13 @@ test "a length's ending is a comma, one word or number, and \"words\" in any cas
     "7, two words, 3",
     "7, two words, two words",
     "7,",
-    "7'",
-    "'7",
+    "7 '",
+    "' 7",
+    "''7",
+    "4,,3",
+    "4,',3",
+    "7, 2'words",
+    "7, 'two' words",
     " ",
   )
   expect split_length("Tea ({inside})") == ("Tea ({inside})", none)
