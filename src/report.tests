@@ -367,3 +367,68 @@ test "a double definition's words and quotations are checked, in any style" {
   expect lines.last() == conclusion(:words_misused)
   expect printed(text.replace("so blonde", "so"), style).last() == conclusion(:wrong)
 }
+
+// Workings that make some letters, with each literal of several words that's a `first` or `last`
+// step's own part, in the order written.
+data Initials { workings: Text, unsplit: List<Text> = [] }
+
+const one_word: List<Text> = ["big", "Café!", " cafe\u{301} ", "R2D2"]
+const several_words: List<Text> = ["big angry dogs", "Big,  Zoo!", "X-ray", "it’s", "B&B"]
+
+fn any_initials(edit rng: Rng, depth: Int, is_own_part: Bool = false) -> Initials {
+  several = several_words[rng.below(several_words.size)]
+  match rng.below(if depth == 0 { 3 } else { 7 }) {
+    0 => Initials { workings: "[literal \"{one_word[rng.below(one_word.size)]}\"]" }
+    1 => Initials { workings: "[synonym \"{several}\" = CAT]" }
+    2 => Initials {
+      workings: "[literal \"{several}\"]",
+      unsplit: if is_own_part { [several] } else { [] },
+    }
+    else => any_step_of_initials(edit rng, depth - 1, "")
+  }
+}
+
+fn any_step_of_initials(edit rng: Rng, depth: Int, ending: Str) -> Initials {
+  (name, count) =
+    [("first", 1), ("first", 3), ("last", 2), ("join", 2), ("reverse", 1)][rng.below(5)]
+  parts = List.filled_by(count, _ => any_initials(edit rng, depth, name is "first" | "last"))
+  Initials {
+    workings: "[{name} \"by this\" {parts.map(part => part.workings).join(" ")}{ending}]",
+    unsplit: parts.flat_map(part => part.unsplit),
+  }
+}
+
+fn is_advice(line: Str) -> Bool { line.contains("its own [literal]") }
+
+test "advice on initials is given just for the step that goes wrong, after its fault" (seed: u32) {
+  var rng = random.new(seed)
+  wrong = any_step_of_initials(edit rng, 2, " = Q")
+  (before, after) = (any_initials(edit rng, 2), any_initials(edit rng, 2))
+  text = """
+    clue: Spare meaning (1)
+    answer: ZZ
+    definition: "meaning"
+    workings: [first "by" {before.workings} {wrong.workings} {after.workings}]
+    """
+  expected = wrong.unsplit.first_items(1)
+    .map(words => "For a letter from each word of \"{words}\", give each word its own [literal].")
+
+  lines = printed(text, :explanation)
+  fault = lines.find_where(line => line.ends_with(", but not Q.")) else panic("a step goes wrong")
+  expect lines[fault + 1..fault + 1 + expected.size] == expected
+  expect lines.count(line => is_advice(line)) == expected.size
+  expect not printed(text, :hints(none)).any(line => is_advice(line))
+}
+
+test "there's no advice on initials if no step goes wrong" {
+  initials = `[first "of" [literal "big angry dogs"]]`
+  open = `[insert "of" [literal "big"] into [literal "angry"]]`.repeat(20)
+  (workings, verdict) = each(
+    ("[join [anagram \"of\" {initials}] {initials}]", Verdict.undecided),
+    ("[join {initials} {open}]", Verdict.undecided),
+    (initials.replace("]]", "] = B]"), Verdict.wrong),
+  )
+  text = "clue: evil of big angry dogs\nanswer: BAD\ndefinition: \"evil\"\nworkings: {workings}"
+  lines = printed(text, :explanation)
+  expect lines.last() == conclusion(verdict) and not lines.any(line => is_advice(line))
+}
