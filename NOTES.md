@@ -59,6 +59,9 @@
 - A deletion takes one unbroken run.
 - Every step has to make at least one letter.
 - Only the first step whose letters go wrong is reported. All other faults are reported together.
+- The advice to give each word its own literal (see README.md) counts words as in a clue, so "X-ray"
+  has two. It never comes with hints, or for a step that's only undecided. Nor does it follow
+  `The workings make B, not BAD.`, since every step there makes what it says.
 - If an anagram's part can be made in several ways, one with the same letters in another order is
   enough, and the explanation shows it. If there's none, the fault is that no letter moves if one of
   the ways is the anagram's own result. Otherwise it names the first way.

@@ -103,6 +103,14 @@ Chosen letters don't need `= LETTERS`, and are shown as `middle letter of STONE`
     definition: "bird"
     workings: [join [middle "Heart of" [literal "stone"]] [outer "extremely" [literal "wistful"]]]
 
+`first` and `last` take one letter from each part, and not from each word. So BAD needs
+`[first "Leaders of" [literal "big"] [literal "angry"] [literal "dogs"]]`. If the step whose letters
+go wrong is or contains a `first` or `last` that has a literal of several words as one of its own
+parts, a line after the fault names the first such literal:
+
+    The choice of first letters at "Leaders of" can make B, but not BAD.
+    For a letter from each word of "big angry dogs", give each word its own [literal].
+
 Whether a definition or an indicator is fair is still for the group to argue about.
 
 ## The last move
@@ -218,6 +226,7 @@ A clue may repeat words, so the program searches for the best place for each quo
   another step.
 - Which step or entry a fault names, which of its two faults a bad anagram or hidden word gets, and
   that a double definition gets one fault for each missing synonym, in the order written.
+- When the advice to give each word its own literal is given, and which literal it names.
 - Which hints are given besides the last move, and that they're true, such as that a pattern shows
   the right letters.
 - All that's printed, including the wording and order of the hints, and the exit codes. Generated

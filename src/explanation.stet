@@ -18,7 +18,12 @@ pub fn explain(clue: Clue, findings: Findings) -> List<Text> {
     for line in unicode.format_table(rows, []).lines() { lines.push("  {line}") }
   }
 
-  lines + findings.faults.map(fault => faults.describe(fault, clue.answer))
+  for fault in findings.faults {
+    lines.push(faults.describe(fault, clue.answer))
+    if faults.advice(fault) is some(advice) { lines.push(advice) }
+  }
+
+  lines
 }
 
 fn row(step: Worked) -> List<Text> {

@@ -2,6 +2,7 @@
 import ./checker { Fault, Unsupported }
 import ./letters { Letters, left_over, spell }
 import ./operations { fewest_to_choose_from, results }
+import ./phrases { Phrase }
 import ./solver { DeadEnd }
 import ./wording { alternatives, quoted, series }
 import ./workings { Step }
@@ -19,6 +20,25 @@ pub fn describe(fault: Fault, answer: Letters) -> Text {
       "{subject(step)} has too many ways to try: add = LETTERS to the steps inside it."
     :stuck(:dead_end(dead_end)) => "{subject(dead_end.step)} {describe_dead_end(dead_end)}"
   }
+}
+
+// Says what to change, if a step may have gone wrong by taking initials from just one literal.
+pub fn advice(fault: Fault) -> Text? {
+  :stuck(:dead_end(dead_end)) = fault else return none
+  words = try unsplit_literal(dead_end.step)
+  "For a letter from each word of {quoted([words])}, give each word its own [literal]."
+}
+
+// Returns the first literal of several words, as written, that's a `first` or `last` step's own
+// part.
+fn unsplit_literal(step: Step) -> Phrase? {
+  for part in step.parts {
+    has_several_words = part.operation == :literal and part.quotes[0].words.size > 1
+    if has_several_words and step.operation is :first | :last { return part.quotes[0] }
+    if unsplit_literal(part) is some(words) { return words }
+  }
+
+  none
 }
 
 fn describe_unsupported(source: Unsupported) -> Text {
