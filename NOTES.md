@@ -1,10 +1,7 @@
 # Notes
 
 ## Open questions
-- Should the last-move hint ever be allowed to spell out the answer? Its ticket asks for it on every
-  outermost reversal and deletion, but `Take T out of PLANET.` gives away PLANE, and
-  `Reverse LEVEL.` gives away LEVEL. Rule 7 forbids that, and the ticket doesn't lift it, so those
-  clues get no such hint.
+None.
 
 ## Rules that must always hold
 1. An answer is only accepted if every step really makes its letters, and the last makes the answer.
@@ -71,7 +68,8 @@
   undecided, with a request for `= LETTERS` on its inner steps. So is a clue with an inner synonym,
   abbreviation, anagram, hidden word or homophone that doesn't give its letters. Both exit with 1,
   and name only the first such step. If such a clue has any other fault, it's called wrong. To find
-  one, every step whose parts' letters are stated or can be worked out is still checked.
+  one, every step whose parts' letters are stated or can be worked out is still checked. But once
+  the ten million letters are spent, any later step may be left undecided, even a plainly wrong one.
 - A quotation in a hint runs from the start of its first word to the end of its last, at the first
   place where the clue has those words. Control characters and unusual spaces are replaced, as in
   the clue's own line. The full explanation quotes as the workings do.

@@ -52,6 +52,11 @@ of the clue should be quoted once: by `definition:`, by a step, or by `link:`, w
 that only connect the others. The length and `link:` are optional. `#` starts a comment, except on
 a `clue:` line or in a quotation.
 
+The order of the clue's words isn't checked, so CAR + PET follows from `Pet car rug (6)` too. Only
+whole words can be quoted, so "Gateshead" can't be split into "Gates" and "head". Commas, and
+nothing else, separate an entry's alternatives: `= READY, STEADY, GO` gives three, and `= CAT; DOG`
+gives only CATDOG.
+
 A length goes in round brackets at the end of the clue, and is checked by its total. Its numbers may
 be parted by a comma, any kind of dash or apostrophe, or spaces alone: (7), (4,3), (4-3), (1'5) or
 (4 3). An apostrophe may also stand straight before or after any number, as in (6',3), (4-'1'-4) or
@@ -223,7 +228,8 @@ A clue may repeat words, so the program searches for the best place for each quo
 - Turning text into letters and words. The proofs rely on that code for a literal's letters, and for
   whether two words are the same.
 - That a clue is called wrong if one step is undecided and there's a fault elsewhere, even in
-  another step.
+  another step. Once the ten million letters are spent, though, any later step may be left
+  undecided.
 - Which step or entry a fault names, which of its two faults a bad anagram or hidden word gets, and
   that a double definition gets one fault for each missing synonym, in the order written.
 - When the advice to give each word its own literal is given, and which literal it names.
