@@ -46,6 +46,22 @@ expect_report "said $(repeat 8 'x in abcde ')" Z "$homophone" 1 "The answer does
 expect_report "oddly $(repeat 8 'x in abcde ')" "$(repeat 8 ACX)" \
   "[odd \"oddly\" [join $(repeat 8 "$insertion")]]" 0 'The answer follows'
 
+# A hidden word that's all of the last of those ways, and then all but one letter of it.
+hidden="[hidden \"some\" [join $(repeat 8 "$insertion")]]"
+expect_report "some $(repeat 8 'x in abcde ')" "$(repeat 8 ABCDXE)" "$hidden" 1 \
+  "The answer doesn't follow"
+expect_report "some $(repeat 8 'x in abcde ')" "$(repeat 7 ABCDXE)ABCDX" "$hidden" 0 \
+  'The answer follows'
+
+# Initials of one literal, as far inside the step that goes wrong as is allowed.
+expect_report "big dogs $(repeat 999 'of ')" BD \
+  "$(repeat 999 '[first "of" ') [literal \"big dogs\"] $(repeat 999 ']')" 1 \
+  "The answer doesn't follow"
+"$PROGRAM" in | grep -qF 'For a letter from each word of "big dogs"'
+
+# A length of 100,000 numbers, each with its apostrophes.
+expect_report "a ($(repeat 99999 "'0',")'1')" A '[literal "a"]' 0 'The answer follows'
+
 # Homophones, nested as deeply as is allowed.
 expect_report "ab $(repeat 999 'said ')" AB \
   "$(repeat 999 '[homophone "said" ') [literal \"ab\"] $(repeat 999 '= AB]')" 0 \
@@ -76,3 +92,7 @@ awk '{ text = text $0 "\n" } END { for (i = 0; i < 5000; i++) printf "%s", text 
   "$examples/clues.txt" > in
 "$PROGRAM" "$examples/words.txt" in > out
 [ "$(grep -c 'The answer follows' out)" = "$(grep -c '^clue:' in)" ]
+
+# The same, with a zero-width space beside each space, and lines that end in CR alone.
+awk '{ gsub(/ /, " \342\200\213"); printf "%s\r", $0 }' in > pasted
+"$PROGRAM" "$examples/words.txt" pasted | cmp - out
