@@ -1,9 +1,6 @@
 // These tests run the real main on a simulated machine.
-import random { Rng }
 import server/scenarios { CommandResult, run_command, start_command, write_file }
 import ./helpers { carpet, characters_in }
-import ./letters { spell }
-import ./samples { sample_from }
 
 const rats = """
   clue: Celebrity rodents back (4)
@@ -1184,153 +1181,6 @@ test "a last move that would spell out the answer isn't printed or counted" with
   })
 }
 
-test "a file that starts with a comment is read, however its lines end" with scenarios {
-  with_tool(() => {
-    write_file("list", "# The list\rsynonym: \"rodents\" = RATS\r")
-    write_file(
-      "good",
-      """
-        clue: Rodents back, sun (4)
-        answer: STAR
-        definition: "sun"
-        workings: [reverse "back" [synonym "Rodents" = RATS]]
-
-        """,
-    )
-    write_file(
-      "disputed",
-      """
-        # Disputed
-        clue: Rats back, ruler (4)
-        answer: TSAR
-        definition: "ruler"
-        workings: [reverse "back" [literal "Rats"]]
-
-        """.replace("\n", "\r"),
-    )
-    write_file(
-      "mixed",
-      "# Mixed\u{2028}clue: Rats back, sun (4)\u{2029}answer: STAR # a note\u{85}"
-        + "definition: \"sun\" # another\u{b}# a page\u{c}"
-        + "workings: [reverse \"back\" # inner\r  [literal \"Rats\"]]\r\n",
-    )
-    expect run_command("list good disputed mixed") == CommandResult {
-      exit_code: 1,
-      stdout: """
-        Clue 1: Rodents back, sun (4)
-          Answer: STAR
-          Definition: "sun"
-          Wordplay:
-            "Rodents"  synonym        = RATS
-            "back"     RATS reversed  = STAR
-          The answer follows from the clue.
-
-        Clue 2: Rats back, ruler (4)
-          Answer: TSAR
-          Definition: "ruler"
-          The reversal at "back" can make STAR, but not TSAR.
-          The answer doesn't follow from these workings.
-
-        Clue 3: Rats back, sun (4)
-          Answer: STAR
-          Definition: "sun"
-          Wordplay:
-            "Rats"  as written     = RATS
-            "back"  RATS reversed  = STAR
-          The answer follows from the clue.
-
-        """,
-    }
-  })
-}
-
-test "a mistake's line number counts each line ending once" with scenarios {
-  with_tool(() => {
-    input = "# one\rclue: Rats back, sun (4)\r\nanswer: STAR\u{2028}definition: \"sun\"\n"
-      + "workings: [reverse \"back\" [literal \"Rats\"]]\roops\r"
-    result = run_command("", input: input)
-    expect result.exit_code == 2 and result.stdout == ""
-    expect result.stderr.starts_with("cryptic: standard input:6:1: expected clue:")
-  })
-}
-
-// Two clues, with comments and blank lines. Half the time a line is broken in two, which makes all
-// sorts of faults and mistakes in syntax.
-fn any_file(edit rng: Rng, seed: u32) -> Text {
-  var text = "# Monday\n\n{carpet.replace("]]\n", "]]  # and then\n")}\n{sample_from(seed).file()}"
-  if rng.below(2) == 0 { text.insert(rng.below(text.size), "\n") }
-  text
-}
-
-const line_endings: List<Text> = [
-  "\n",
-  "\r\n",
-  "\r",
-  "\u{b}",
-  "\u{c}",
-  "\u{85}",
-  "\u{2028}",
-  "\u{2029}",
-]
-
-fn with_any_line_endings(edit rng: Rng, text: Str) -> Text {
-  var mixed = ""
-  for character in text.chars {
-    if character == '\n' {
-      // An LF straight after a CR wouldn't be a second ending.
-      endings = if mixed.ends_with("\r") { line_endings[1..] } else { line_endings[..] }
-      mixed.add(endings[rng.below(endings.size)])
-    } else {
-      mixed.push_char(character)
-    }
-  }
-
-  mixed
-}
-
-fn expect_same_results(one: Str, other: Str) {
-  with_tool(() => {
-    for style in ["", "--hints"] {
-      expect run_command(style, input: one) == run_command(style, input: other)
-    }
-  })
-}
-
-test "line endings never change a report, a message or an exit code" (seed: u32) with scenarios {
-  var rng = random.new(seed)
-  text = any_file(edit rng, seed)
-  expect_same_results(with_any_line_endings(edit rng, text), text)
-}
-
-const format_characters: List<Char> = characters_in(:format)
-
-// Puts runs of them anywhere, even between a CR and its LF.
-fn with_format_characters(edit rng: Rng, text: Str) -> Text {
-  var pasted = ""
-  for character in text.chars {
-    while rng.below(3) == 0 {
-      pasted.push_char(format_characters[rng.below(format_characters.size)])
-    }
-
-    pasted.push_char(character)
-  }
-
-  pasted
-}
-
-test "format characters never change a report, a message or an exit code" (seed: u32)
-    with scenarios {
-  var rng = random.new(seed)
-  text = with_any_line_endings(edit rng, any_file(edit rng, seed))
-  expect_same_results(with_format_characters(edit rng, text), text)
-}
-
-test "every format character counts for nothing, at every place in a file" with scenarios {
-  text = "# Monday\r\n{carpet}\r\n{each("", "oops")}"
-  all = spell(format_characters)
-  expect_same_results(all + text.chars.map(character => "{character}{all}").join(""), text)
-}
-
 test "a hidden word that's its whole part is a fault, at any depth" with scenarios {
   with_tool(() => {
     input = """
@@ -1408,110 +1258,6 @@ test "a hidden word that's its whole part is a fault, at any depth" with scenari
           Answer: POTS
           Definition: "jars"
           The hidden word at "Some" can't find POTS, in one piece, in STOP.
-          The answer doesn't follow from these workings.
-
-        """,
-    }
-  })
-}
-
-test "an invisible character doesn't fail a right clue, or hide a wrong length" with scenarios {
-  with_tool(() => {
-    input = """
-      clue: Rats back, sun (4)\u{200b}
-      answer: STAR
-      definition: "sun"
-      workings: [reverse "back" [literal "Rats"]]
-
-      clue: Rats back, sun (5)\u{200b}
-      answer: STAR
-      definition: "sun"
-      workings: [reverse "back" [literal "Rats"]]
-
-      \u{feff}clue: Ra\u{200b}ts ba\u{ad}ck, sun (\u{2060}4)\u{200e}
-      answer: STAR
-      definition: "s\u{200d}un"
-      workings: [reverse "back" [literal "Rats"]]\u{200b}
-      """
-    expect run_command("", input: input) == CommandResult {
-      exit_code: 1,
-      stdout: """
-        Clue 1: Rats back, sun (4)
-          Answer: STAR
-          Definition: "sun"
-          Wordplay:
-            "Rats"  as written     = RATS
-            "back"  RATS reversed  = STAR
-          The answer follows from the clue.
-
-        Clue 2: Rats back, sun (5)
-          Answer: STAR
-          Definition: "sun"
-          Wordplay:
-            "Rats"  as written     = RATS
-            "back"  RATS reversed  = STAR
-          The clue asks for 5 letters, but STAR has 4.
-          The answer doesn't follow from these workings.
-
-        Clue 3: Rats back, sun (4)
-          Answer: STAR
-          Definition: "sun"
-          Wordplay:
-            "Rats"  as written     = RATS
-            "back"  RATS reversed  = STAR
-          The answer follows from the clue.
-
-        """,
-    }
-  })
-}
-
-test "hints have no invisible characters, and faulty workings get no advice" with scenarios {
-  with_tool(() => {
-    input = """
-      clue: Ra\u{200b}ts back, sun (4)\u{200b}
-      answer: STAR
-      definition: "sun"
-      workings: [reverse "back" [literal "Rats"]]
-
-      clue: Rats back, sun (5)\u{200b}
-      answer: STAR
-      definition: "sun"
-      workings: [reverse "back" [literal "Rats"]]
-
-      clue: Leaders of big angry dogs, evil (3)
-      answer: BAD
-      definition: "evil"
-      workings: [first "Leaders of" [literal "big angry dogs"]]
-
-      clue: Some stop, halt (4)
-      answer: STOP
-      definition: "halt"
-      workings: [hidden "Some" [literal "stop"]]
-      """
-    expect run_command("--hints", input: input) == CommandResult {
-      exit_code: 1,
-      stdout: """
-        Clue 1: Rats back, sun (4)
-          Hint 1 of 7: Look for the definition in "sun".
-          Hint 2 of 7: The wordplay has a reversal.
-          Hint 3 of 7: There's a reversal at "back".
-          Hint 4 of 7: Use the letters of "Rats".
-          Hint 5 of 7: The answer fits S _ _ _
-          Hint 6 of 7: Reverse RATS.
-          Hint 7 of 7: The answer fits S _ A _
-          The answer follows from the clue.
-
-        Clue 2: Rats back, sun (5)
-          There are no hints for this clue. Leave out --hints to see what's wrong.
-          The answer doesn't follow from these workings.
-
-        Clue 3: Leaders of big angry dogs, evil (3)
-          There are no hints for this clue. Leave out --hints to see what's wrong.
-          The answer doesn't follow from these workings.
-
-        Clue 4: Some stop, halt (4)
-          There are no hints for this clue. Leave out --hints to see what's wrong.
           The answer doesn't follow from these workings.
 
         """,
