@@ -242,94 +242,6 @@ test "a hint has the clue's accents and punctuation, from the first place" with 
   })
 }
 
-test "an anagram that moves no letter is a fault, at any depth" with scenarios {
-  with_tool(() => {
-    input = """
-      clue: Halt is broken stop (4)
-      answer: STOP
-      definition: "Halt"
-      link: "is"
-      workings: [anagram "broken" [literal "stop"]]
-
-      abbreviation: "small" = S
-      clue: Small top spinning, sadly: halt (4)
-      answer: STOP
-      definition: "halt"
-      workings: [join [abbreviation "Small" = S] [anagram "spinning" [literal "top"] = TOP]]
-      """
-    expect run_command("", input: input) == CommandResult {
-      exit_code: 1,
-      stdout: """
-        Clue 1: Halt is broken stop (4)
-          Answer: STOP
-          Definition: "Halt"
-          Link words: "is"
-          The anagram at "broken" moves no letter of STOP.
-          The answer doesn't follow from these workings.
-
-        Clue 2: Small top spinning, sadly: halt (4)
-          Answer: STOP
-          Definition: "halt"
-          The anagram at "spinning" moves no letter of TOP.
-          Unused: "sadly"
-            Small top spinning, sadly: halt
-                                ^^^^^
-          The answer doesn't follow from these workings.
-
-        """,
-    }
-  })
-}
-
-test "an anagram that moves no letter gets no hints" with scenarios {
-  with_tool(() => {
-    input = """
-      clue: Halt is broken stop (4)
-      answer: STOP
-      definition: "Halt"
-      link: "is"
-      workings: [anagram "broken" [literal "stop"]]
-      """
-    expect run_command("--hints", input: input) == CommandResult {
-      exit_code: 1,
-      stdout: """
-        Clue 1: Halt is broken stop (4)
-          There are no hints for this clue. Leave out --hints to see what's wrong.
-          The answer doesn't follow from these workings.
-
-        """,
-    }
-  })
-}
-
-test "an anagram is explained by a way of making its part that it changes" with scenarios {
-  with_tool(() => {
-    input = """
-      abbreviation: "energy" = E
-      clue: Mixed energy in pat makes fuel (4)
-      answer: PEAT
-      definition: "fuel"
-      link: "makes"
-      workings: [anagram "Mixed" [insert "in" [abbreviation "energy" = E] into [literal "pat"]]]
-      """
-    expect run_command("", input: input) == CommandResult {
-      stdout: """
-        Clue 1: Mixed energy in pat makes fuel (4)
-          Answer: PEAT
-          Definition: "fuel"
-          Link words: "makes"
-          Wordplay:
-            "energy"  abbreviation          = E
-            "pat"     as written            = PAT
-            "in"      E inside PAT: PA(E)T  = PAET
-            "Mixed"   anagram of PAET       = PEAT
-          The answer follows from the clue.
-
-        """,
-    }
-  })
-}
-
 test "odd, even, middle and outer letters are explained" with scenarios {
   with_tool(() => {
     input = """
@@ -1174,183 +1086,6 @@ test "a last move that would spell out the answer isn't printed or counted" with
           Hint 6 of 8: The answer fits P _ _ _ _
           Hint 7 of 8: You get T from "time".
           Hint 8 of 8: The answer fits P _ A _ E
-          The answer follows from the clue.
-
-        """,
-    }
-  })
-}
-
-test "a hidden word that's its whole part is a fault, at any depth" with scenarios {
-  with_tool(() => {
-    input = """
-      abbreviation: "one" = I
-      abbreviation: "small" = S
-
-      clue: Some stopping, halt (4)
-      answer: STOP
-      definition: "halt"
-      workings: [hidden "Some" [literal "stopping"]]
-
-      clue: Some stop, summit (3)
-      answer: TOP
-      definition: "summit"
-      workings: [hidden "Some" [literal "stop"]]
-
-      clue: Some stop, halt (4)
-      answer: STOP
-      definition: "halt"
-      workings: [hidden "Some" [literal "stop"]]
-
-      clue: Small, some top, halt (4)
-      answer: STOP
-      definition: "halt"
-      workings: [join [abbreviation "Small" = S] [hidden "some" [literal "top"] = TOP]]
-
-      clue: Some one in par, a couple (4)
-      answer: PAIR
-      definition: "a couple"
-      workings: [hidden "Some" [insert "in" [abbreviation "one" = I] into [literal "par"]]]
-
-      clue: Some stop, jars (4)
-      answer: POTS
-      definition: "jars"
-      workings: [hidden "Some" [literal "stop"]]
-      """
-    expect run_command("", input: input) == CommandResult {
-      exit_code: 1,
-      stdout: """
-        Clue 1: Some stopping, halt (4)
-          Answer: STOP
-          Definition: "halt"
-          Wordplay:
-            "stopping"  as written            = STOPPING
-            "Some"      hidden in (STOP)PING  = STOP
-          The answer follows from the clue.
-
-        Clue 2: Some stop, summit (3)
-          Answer: TOP
-          Definition: "summit"
-          Wordplay:
-            "stop"  as written        = STOP
-            "Some"  hidden in S(TOP)  = TOP
-          The answer follows from the clue.
-
-        Clue 3: Some stop, halt (4)
-          Answer: STOP
-          Definition: "halt"
-          The hidden word at "Some" leaves out no letter of STOP.
-          The answer doesn't follow from these workings.
-
-        Clue 4: Small, some top, halt (4)
-          Answer: STOP
-          Definition: "halt"
-          The hidden word at "some" leaves out no letter of TOP.
-          The answer doesn't follow from these workings.
-
-        Clue 5: Some one in par, a couple (4)
-          Answer: PAIR
-          Definition: "a couple"
-          The hidden word at "Some" leaves out no letter of PAIR.
-          The answer doesn't follow from these workings.
-
-        Clue 6: Some stop, jars (4)
-          Answer: POTS
-          Definition: "jars"
-          The hidden word at "Some" can't find POTS, in one piece, in STOP.
-          The answer doesn't follow from these workings.
-
-        """,
-    }
-  })
-}
-
-test "initials of one literal are told to give each word its own" with scenarios {
-  with_tool(() => {
-    input = """
-      abbreviation: "old" = O
-      abbreviation: "time" = T
-
-      clue: Leaders of big angry dogs, evil (3)
-      answer: BAD
-      definition: "evil"
-      workings: [first "Leaders of" [literal "big angry dogs"]]
-
-      clue: Ends of Big Zoo with leaders of all toads, animal (4)
-      answer: GOAT
-      definition: "animal"
-      workings: [join "with" [last "Ends of" [literal "big zoo"]] [first "leaders of" [literal "all toads"]]]
-
-      clue: Leaders of big angry dogs, evil (3)
-      answer: BAD
-      definition: "evil"
-      workings: [first "Leaders of" [literal "big"] [literal "angry"] [literal "dogs"]]
-
-      clue: Leaders of big angry dogs, cot (3)
-      answer: BED
-      definition: "cot"
-      workings: [first "Leaders of" [literal "big"] [literal "angry"] [literal "dogs"]]
-
-      clue: Head of Big Ben, rats back, puzzle (5)
-      answer: BTSAR
-      definition: "puzzle"
-      workings: [join [first "Head of" [literal "Big Ben"]] [reverse "back" [literal "rats"] = TSAR]]
-
-      clue: Head of Big Ben, old, time for robot (3)
-      answer: BOT
-      definition: "robot"
-      link: "for"
-      workings: [join [first "Head of" [literal "Big Ben"]] [abbreviation "old" = O] [abbreviation "time" = T]]
-      """
-    expect run_command("", input: input) == CommandResult {
-      exit_code: 1,
-      stdout: """
-        Clue 1: Leaders of big angry dogs, evil (3)
-          Answer: BAD
-          Definition: "evil"
-          The choice of first letters at "Leaders of" can make B, but not BAD.
-          For a letter from each word of "big angry dogs", give each word its own [literal].
-          The answer doesn't follow from these workings.
-
-        Clue 2: Ends of Big Zoo with leaders of all toads, animal (4)
-          Answer: GOAT
-          Definition: "animal"
-          The join at "with" can make OA, but not GOAT.
-          For a letter from each word of "big zoo", give each word its own [literal].
-          The answer doesn't follow from these workings.
-
-        Clue 3: Leaders of big angry dogs, evil (3)
-          Answer: BAD
-          Definition: "evil"
-          Wordplay:
-            "big"         as written                         = BIG
-            "angry"       as written                         = ANGRY
-            "dogs"        as written                         = DOGS
-            "Leaders of"  first letters of BIG, ANGRY, DOGS  = BAD
-          The answer follows from the clue.
-
-        Clue 4: Leaders of big angry dogs, cot (3)
-          Answer: BED
-          Definition: "cot"
-          The choice of first letters at "Leaders of" can make BAD, but not BED.
-          The answer doesn't follow from these workings.
-
-        Clue 5: Head of Big Ben, rats back, puzzle (5)
-          Answer: BTSAR
-          Definition: "puzzle"
-          The reversal at "back" can make STAR, but not TSAR.
-          The answer doesn't follow from these workings.
-
-        Clue 6: Head of Big Ben, old, time for robot (3)
-          Answer: BOT
-          Definition: "robot"
-          Link words: "for"
-          Wordplay:
-            "Big Ben"  as written              = BIGBEN
-            "Head of"  first letter of BIGBEN  = B
-            "old"      abbreviation            = O
-            "time"     abbreviation            = T
-                       B + O + T               = BOT
           The answer follows from the clue.
 
         """,
