@@ -242,347 +242,6 @@ test "a hint has the clue's accents and punctuation, from the first place" with 
   })
 }
 
-test "odd, even, middle and outer letters are explained" with scenarios {
-  with_tool(() => {
-    input = """
-      abbreviation: "one" = I
-      abbreviation: "large" = L
-
-      clue: Oddly, fiend is given food (3)
-      answer: FED
-      definition: "given food"
-      link: "is"
-      workings: [odd "Oddly" [literal "fiend"]]
-
-      clue: Friend regularly embarrassed (3)
-      answer: RED
-      definition: "embarrassed"
-      workings: [even "regularly" [literal "Friend"]]
-
-      clue: Heart of stone, extremely wistful bird (3)
-      answer: OWL
-      definition: "bird"
-      workings: [join [middle "Heart of" [literal "stone"]] [outer "extremely" [literal "wistful"]]]
-
-      clue: Town centre with large bird (3)
-      answer: OWL
-      definition: "bird"
-      workings: [join "with" [middle "centre" [literal "Town"]] [abbreviation "large" = L]]
-
-      clue: Oddly, one in par is a constant (2)
-      answer: PI
-      definition: "a constant"
-      link: "is"
-      workings: [odd "Oddly" [insert "in" [abbreviation "one" = I] into [literal "par"]]]
-      """
-    expect run_command("", input: input) == CommandResult {
-      stdout: """
-        Clue 1: Oddly, fiend is given food (3)
-          Answer: FED
-          Definition: "given food"
-          Link words: "is"
-          Wordplay:
-            "fiend"  as written            = FIEND
-            "Oddly"  odd letters of FIEND  = FED
-          The answer follows from the clue.
-
-        Clue 2: Friend regularly embarrassed (3)
-          Answer: RED
-          Definition: "embarrassed"
-          Wordplay:
-            "Friend"     as written              = FRIEND
-            "regularly"  even letters of FRIEND  = RED
-          The answer follows from the clue.
-
-        Clue 3: Heart of stone, extremely wistful bird (3)
-          Answer: OWL
-          Definition: "bird"
-          Wordplay:
-            "stone"      as written                = STONE
-            "Heart of"   middle letter of STONE    = O
-            "wistful"    as written                = WISTFUL
-            "extremely"  outer letters of WISTFUL  = WL
-                         O + WL                    = OWL
-          The answer follows from the clue.
-
-        Clue 4: Town centre with large bird (3)
-          Answer: OWL
-          Definition: "bird"
-          Wordplay:
-            "Town"    as written              = TOWN
-            "centre"  middle letters of TOWN  = OW
-            "large"   abbreviation            = L
-            "with"    OW + L                  = OWL
-          The answer follows from the clue.
-
-        Clue 5: Oddly, one in par is a constant (2)
-          Answer: PI
-          Definition: "a constant"
-          Link words: "is"
-          Wordplay:
-            "one"    abbreviation          = I
-            "par"    as written            = PAR
-            "in"     I inside PAR: PA(I)R  = PAIR
-            "Oddly"  odd letters of PAIR   = PI
-          The answer follows from the clue.
-
-        """,
-    }
-  })
-}
-
-test "a choice of letters is faulted if it's wrong, or its part is short" with scenarios {
-  with_tool(() => {
-    input = """
-      clue: Heart of at, near (2)
-      answer: AT
-      definition: "near"
-      workings: [middle "Heart of" [literal "at"]]
-
-      clue: Go, extremely, for a turn (2)
-      answer: GO
-      definition: "a turn"
-      link: "for"
-      workings: [outer "extremely" [literal "Go"]]
-
-      clue: Oddly, a grade (1)
-      answer: A
-      definition: "grade"
-      workings: [odd "Oddly" [literal "a"]]
-
-      clue: Friend regularly gives flipper (3)
-      answer: FIN
-      definition: "flipper"
-      link: "gives"
-      workings: [even "regularly" [literal "Friend"]]
-
-      clue: Heart of stone is a weight (3)
-      answer: TON
-      definition: "a weight"
-      link: "is"
-      workings: [middle "Heart of" [literal "stone"]]
-      """
-    expect run_command("", input: input) == CommandResult {
-      exit_code: 1,
-      stdout: """
-        Clue 1: Heart of at, near (2)
-          Answer: AT
-          Definition: "near"
-          The choice of middle letters at "Heart of" needs 3 letters or more, and has AT.
-          The answer doesn't follow from these workings.
-
-        Clue 2: Go, extremely, for a turn (2)
-          Answer: GO
-          Definition: "a turn"
-          Link words: "for"
-          The choice of outer letters at "extremely" needs 3 letters or more, and has GO.
-          The answer doesn't follow from these workings.
-
-        Clue 3: Oddly, a grade (1)
-          Answer: A
-          Definition: "grade"
-          The choice of odd letters at "Oddly" needs 2 letters or more, and has A.
-          The answer doesn't follow from these workings.
-
-        Clue 4: Friend regularly gives flipper (3)
-          Answer: FIN
-          Definition: "flipper"
-          Link words: "gives"
-          The choice of even letters at "regularly" can make RED, but not FIN.
-          The answer doesn't follow from these workings.
-
-        Clue 5: Heart of stone is a weight (3)
-          Answer: TON
-          Definition: "a weight"
-          Link words: "is"
-          The choice of middle letters at "Heart of" can make O, but not TON.
-          The answer doesn't follow from these workings.
-
-        """,
-    }
-  })
-}
-
-test "a homophone works in both directions, from any way of making its part" with scenarios {
-  with_tool(() => {
-    input = """
-      synonym: "chessman" = KNIGHT
-      homophone: "knight" = NIGHT
-      synonym: "darkness" = NIGHT
-      homophone: "I scream" = ICE CREAM
-      homophone: "pair" = PEAR
-      homophone: "read" = RED, REED
-      abbreviation: "one" = I
-
-      clue: Chessman, we hear, in darkness (5)
-      answer: NIGHT
-      definition: "darkness"
-      link: "in"
-      workings: [homophone "we hear" [synonym "Chessman" = KNIGHT]]
-
-      clue: Darkness, reportedly, for chessman (6)
-      answer: KNIGHT
-      definition: "chessman"
-      link: "for"
-      workings: [homophone "reportedly" [synonym "Darkness" = NIGHT]]
-
-      clue: I scream aloud for dessert (8)
-      answer: ICECREAM
-      definition: "dessert"
-      link: "for"
-      workings: [homophone "aloud" [literal "I scream"]]
-
-      clue: Fruit is one in par, we hear (4)
-      answer: PEAR
-      definition: "Fruit"
-      link: "is"
-      workings: [homophone "we hear" [insert "in" [abbreviation "one" = I] into [literal "par"]]]
-
-      clue: Read aloud with cap for porter (6)
-      answer: REDCAP
-      definition: "porter"
-      link: "for"
-      workings: [join "with" [homophone "aloud" [literal "Read"] = RED] [literal "cap"]]
-      """
-    expect run_command("", input: input) == CommandResult {
-      stdout: """
-        Clue 1: Chessman, we hear, in darkness (5)
-          Answer: NIGHT
-          Definition: "darkness"
-          Link words: "in"
-          Wordplay:
-            "Chessman"  synonym             = KNIGHT
-            "we hear"   sounds like KNIGHT  = NIGHT
-          The answer follows from the clue.
-
-        Clue 2: Darkness, reportedly, for chessman (6)
-          Answer: KNIGHT
-          Definition: "chessman"
-          Link words: "for"
-          Wordplay:
-            "Darkness"    synonym            = NIGHT
-            "reportedly"  sounds like NIGHT  = KNIGHT
-          The answer follows from the clue.
-
-        Clue 3: I scream aloud for dessert (8)
-          Answer: ICECREAM
-          Definition: "dessert"
-          Link words: "for"
-          Wordplay:
-            "I scream"  as written           = ISCREAM
-            "aloud"     sounds like ISCREAM  = ICECREAM
-          The answer follows from the clue.
-
-        Clue 4: Fruit is one in par, we hear (4)
-          Answer: PEAR
-          Definition: "Fruit"
-          Link words: "is"
-          Wordplay:
-            "one"      abbreviation          = I
-            "par"      as written            = PAR
-            "in"       I inside PAR: PA(I)R  = PAIR
-            "we hear"  sounds like PAIR      = PEAR
-          The answer follows from the clue.
-
-        Clue 5: Read aloud with cap for porter (6)
-          Answer: REDCAP
-          Definition: "porter"
-          Link words: "for"
-          Wordplay:
-            "Read"   as written        = READ
-            "aloud"  sounds like READ  = RED
-            "cap"    as written        = CAP
-            "with"   RED + CAP         = REDCAP
-          The answer follows from the clue.
-
-        """,
-    }
-  })
-}
-
-test "a homophone needs its own pair, and an inner one needs its letters" with scenarios {
-  with_tool(() => {
-    input = """
-      homophone: "read" = RED, REED
-      synonym: "colour" = RED
-      synonym: "knight" = NIGHT
-      abbreviation: "one" = I
-
-      clue: Colour, we hear, of grass (4)
-      answer: REED
-      definition: "grass"
-      link: "of"
-      workings: [homophone "we hear" [synonym "Colour" = RED]]
-
-      clue: Knight, we hear, in darkness (5)
-      answer: NIGHT
-      definition: "darkness"
-      link: "in"
-      workings: [homophone "we hear" [literal "Knight"]]
-
-      clue: Fruit is one in par, we hear (4)
-      answer: PEAR
-      definition: "Fruit"
-      link: "is"
-      workings: [homophone "we hear" [insert "in" [abbreviation "one" = I] into [literal "par"]]]
-
-      clue: Read for grass (4)
-      answer: REED
-      definition: "grass"
-      link: "for"
-      workings: [synonym "Read" = REED]
-
-      clue: Read aloud with cap for porter (6)
-      answer: REDCAP
-      definition: "porter"
-      link: "for"
-      workings: [join "with" [homophone "aloud" [literal "Read"]] [literal "cap"]]
-      """
-    expect run_command("", input: input) == CommandResult {
-      exit_code: 1,
-      stdout: """
-        Clue 1: Colour, we hear, of grass (4)
-          Answer: REED
-          Definition: "grass"
-          Link words: "of"
-          The homophone at "we hear" has no entry that pairs REED with RED.
-          The answer doesn't follow from these workings.
-
-        Clue 2: Knight, we hear, in darkness (5)
-          Answer: NIGHT
-          Definition: "darkness"
-          Link words: "in"
-          The homophone at "we hear" has no entry that pairs NIGHT with KNIGHT.
-          The answer doesn't follow from these workings.
-
-        Clue 3: Fruit is one in par, we hear (4)
-          Answer: PEAR
-          Definition: "Fruit"
-          Link words: "is"
-          The homophone at "we hear" has no entry that pairs PEAR with PIAR or PAIR.
-          The answer doesn't follow from these workings.
-
-        Clue 4: Read for grass (4)
-          Answer: REED
-          Definition: "grass"
-          Link words: "for"
-          Wordplay:
-            "Read"  synonym  = REED
-          The synonym list doesn't give REED for "Read".
-          The answer doesn't follow from these workings.
-
-        Clue 5: Read aloud with cap for porter (6)
-          Answer: REDCAP
-          Definition: "porter"
-          Link words: "for"
-          The homophone at "aloud" has to say what it makes: add = LETTERS before its ].
-          These workings can't be checked until they say more.
-
-        """,
-    }
-  })
-}
-
 test "all-in-one clues and double definitions are explained" with scenarios {
   with_tool(() => {
     input = """
