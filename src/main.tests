@@ -1,8 +1,11 @@
-// These tests run the real main on a simulated machine.
+// These tests run the real main on a simulated machine, to try its files, options and exit codes.
+// Those in command/ use `run_tool` to try what it prints, with a file for each subject.
 import server/scenarios { CommandResult, run_command, start_command, write_file }
-import ./helpers { carpet, characters_in }
+import ./helpers { carpet }
 
-const rats = """
+with scenarios
+
+pub const rats = """
   clue: Celebrity rodents back (4)
   answer: STAR
   definition: "Celebrity"
@@ -31,7 +34,7 @@ fn with_files(files: [(Str, Str)], scene: fn()) {
   scenarios.run(main, autostart: false, files: files.map(file => (file.0, file.1.bytes)), scene)
 }
 
-fn with_tool(scene: fn()) {
+fn with_sample_files(scene: fn()) {
   files = [("rats", rats), ("carpet", carpet), ("words", `synonym: "rodents" = MICE, RATS`)]
   with_files(files, scene)
 }
@@ -40,47 +43,20 @@ pub fn refusal(message: Str) -> CommandResult {
   CommandResult { exit_code: 2, stderr: "cryptic: {message}\n" }
 }
 
-test "the word list may be in another file, before or after the clues" with scenarios {
-  with_tool(() => {
+test "the word list may be in another file, before or after the clues" {
+  with_sample_files(() => {
     expect run_command("words rats") == CommandResult { stdout: rats_explained }
     expect run_command("rats words") == CommandResult { stdout: rats_explained }
   })
 }
 
-test "with no file, it reads standard input" with scenarios {
-  with_tool(() => {
-    input = "synonym: \"rodents\" = RATS\n{rats}"
-    expect run_command("", input: input) == CommandResult { stdout: rats_explained }
-  })
+test "with no file, it reads standard input" {
+  input = "synonym: \"rodents\" = RATS\n{rats}"
+  expect run_tool("", input) == CommandResult { stdout: rats_explained }
 }
 
-test "one bad clue makes the exit code 1, and the others are still explained" with scenarios {
-  with_tool(() => {
-    result = run_command("rats carpet")
-    expect result.exit_code == 1
-    expect result.stdout.contains("doesn't follow from these workings.\n\nClue 2: Right exercise")
-    expect result.stdout.ends_with("The answer follows from the clue.\n")
-    expect run_command("", input: carpet.replace(`link: "'s"`, "")).exit_code == 1
-  })
-}
-
-test "any problem makes the exit code 1, wherever its clue is" with scenarios {
-  (old_text, new_text, conclusion) = each(
-    (`link: "'s"`, "", "The letters work, but"),
-    (`"animal" = CAT]`, `"animal"]`, "can't be checked until they say more"),
-    ("(6)", "(5)", "doesn't follow"),
-  )
-  with_tool(() => {
-    write_file("bad", carpet.replace(old_text, new_text))
-    for arguments in ["bad carpet", "carpet bad", "--hints carpet bad carpet"] {
-      result = run_command(arguments)
-      expect result.exit_code == 1 and result.stdout.count(conclusion) == 1
-    }
-  })
-}
-
-test "--clue picks one clue" with scenarios {
-  with_tool(() => {
+test "--clue picks one clue" {
+  with_sample_files(() => {
     result = run_command("--clue 2 rats carpet")
     expect result.exit_code == 0 and result.stdout.starts_with("Clue 2: Right exercise")
     expect run_command("--clue 1 rats carpet words") == CommandResult { stdout: rats_explained }
@@ -89,8 +65,8 @@ test "--clue picks one clue" with scenarios {
   })
 }
 
-test "--hints prints hints, and --up-to stops them early" with scenarios {
-  with_tool(() => {
+test "--hints prints hints, and --up-to stops them early" {
+  with_sample_files(() => {
     expect run_command("--hints --up-to 2 words rats") == CommandResult {
       stdout: """
         Clue 1: Celebrity rodents back (4)
@@ -108,142 +84,33 @@ test "--hints prints hints, and --up-to stops them early" with scenarios {
   })
 }
 
-test "a hint may quote clue words that contain the answer, and no others" with scenarios {
-  with_tool(() => {
-    input = """
-      clue: Endless start for celebrity (4)
-      answer: STAR
-      definition: "celebrity"
-      link: "for"
-      workings: [curtail "Endless" [literal "start"]]
-      """
-    expect run_command("--hints", input: input) == CommandResult {
-      stdout: """
-        Clue 1: Endless start for celebrity (4)
-          Hint 1 of 6: Look for the definition in "celebrity".
-          Hint 2 of 6: The wordplay has a curtailment.
-          Hint 3 of 6: There's a curtailment at "Endless".
-          Hint 4 of 6: Use the letters of "start".
-          Hint 5 of 6: The answer fits S _ _ _
-          Hint 6 of 6: The answer fits S _ A _
-          The answer follows from the clue.
-
-        """,
-    }
-
-    misquoted = run_command("--hints", input: input.replace("Endless start", "Endless opening"))
-    expect misquoted.exit_code == 1 and not misquoted.stdout.upper_ascii().contains("STAR")
+test "one bad clue makes the exit code 1, and the others are still explained" {
+  with_sample_files(() => {
+    result = run_command("rats carpet")
+    expect result.exit_code == 1
+    expect result.stdout.contains("doesn't follow from these workings.\n\nClue 2: Right exercise")
+    expect result.stdout.ends_with("The answer follows from the clue.\n")
+    expect run_command("", input: carpet.replace(`link: "'s"`, "")).exit_code == 1
   })
 }
 
-test "faulty workings give no hints, and their words are still pointed out" with scenarios {
-  with_tool(() => {
-    input = rats.replace("rodents back", "rodents go back")
-    expect run_command("--hints", input: input) == CommandResult {
-      exit_code: 1,
-      stdout: """
-        Clue 1: Celebrity rodents go back (4)
-          There are no hints for this clue. Leave out --hints to see what's wrong.
-          Unused: "go"
-            Celebrity rodents go back
-                              ^^
-          The answer doesn't follow from these workings.
-
-        """,
+test "any problem makes the exit code 1, wherever its clue is" {
+  (old_text, new_text, conclusion) = each(
+    (`link: "'s"`, "", "The letters work, but"),
+    (`"animal" = CAT]`, `"animal"]`, "can't be checked until they say more"),
+    ("(6)", "(5)", "doesn't follow"),
+  )
+  with_sample_files(() => {
+    write_file("bad", carpet.replace(old_text, new_text))
+    for arguments in ["bad carpet", "carpet bad", "--hints carpet bad carpet"] {
+      result = run_command(arguments)
+      expect result.exit_code == 1 and result.stdout.count(conclusion) == 1
     }
   })
 }
 
-test "misused words are pointed out with even the first hint" with scenarios {
-  with_tool(() => {
-    result = run_command("--hints -n 1", input: carpet.replace(`link: "'s"`, `link: "in"`))
-    expect result.exit_code == 1 and result.stdout.contains("Hint 1 of 13")
-    expect result.stdout.contains(`Unused: "s"`)
-    expect result.stdout.contains(`Used more than once: "in"`)
-  })
-}
-
-test "a hint quotes as the clue does, and an explanation as the workings do" with scenarios {
-  with_tool(() => {
-    input = """
-      clue: Some chocolate rabbits, afterwards (5)
-      answer: LATER
-      definition: "AFTERWARDS"
-      workings: [hidden "some" [literal "chocoLATE Rabbits"]]
-      """
-    expect run_command("--hints", input: input) == CommandResult {
-      stdout: """
-        Clue 1: Some chocolate rabbits, afterwards (5)
-          Hint 1 of 6: Look for the definition in "afterwards".
-          Hint 2 of 6: The wordplay has a hidden word.
-          Hint 3 of 6: There's a hidden word at "Some".
-          Hint 4 of 6: Use the letters of "chocolate rabbits".
-          Hint 5 of 6: The answer fits L _ _ _ _
-          Hint 6 of 6: The answer fits L _ T _ R
-          The answer follows from the clue.
-
-        """,
-    }
-
-    expect run_command("", input: input) == CommandResult {
-      stdout: """
-        Clue 1: Some chocolate rabbits, afterwards (5)
-          Answer: LATER
-          Definition: "AFTERWARDS"
-          Wordplay:
-            "chocoLATE Rabbits"  as written                    = CHOCOLATERABBITS
-            "some"               hidden in CHOCO(LATER)ABBITS  = LATER
-          The answer follows from the clue.
-
-        """,
-    }
-  })
-}
-
-test "a hint has the clue's accents and punctuation, from the first place" with scenarios {
-  with_tool(() => {
-    input = """
-      clue: Taking part in café, Teri asks for canteen (9)
-      answer: CAFETERIA
-      definition: "canteen!"
-      link: "for"
-      workings: [hidden "taking part in" [literal "(CAFE-TERI Asks)"]]
-
-      synonym: "tin" = CAN
-      clue: Tin, tin: a dance (3-3)
-      answer: CAN-CAN
-      definition: "A Dance"
-      workings: [join [synonym "TIN" = CAN] [synonym "tin" = CAN]]
-      """
-    expect run_command("--hints", input: input) == CommandResult {
-      stdout: """
-        Clue 1: Taking part in café, Teri asks for canteen (9)
-          Hint 1 of 6: Look for the definition in "canteen".
-          Hint 2 of 6: The wordplay has a hidden word.
-          Hint 3 of 6: There's a hidden word at "Taking part in".
-          Hint 4 of 6: Use the letters of "café, Teri asks".
-          Hint 5 of 6: The answer fits C _ _ _ _ _ _ _ _
-          Hint 6 of 6: The answer fits C _ F _ T _ R _ A
-          The answer follows from the clue.
-
-        Clue 2: Tin, tin: a dance (3-3)
-          Hint 1 of 8: Look for the definition in "a dance".
-          Hint 2 of 8: The wordplay has a join.
-          Hint 3 of 8: Find a synonym of "Tin", in 3 letters.
-          Hint 4 of 8: Find a synonym of "Tin", in 3 letters.
-          Hint 5 of 8: The answer fits C _ _ _ _ _
-          Hint 6 of 8: You get CAN from "Tin".
-          Hint 7 of 8: You get CAN from "Tin".
-          Hint 8 of 8: The answer fits C _ N _ A _
-          The answer follows from the clue.
-
-        """,
-    }
-  })
-}
-
-test "input that can't be used makes the exit code 2" with scenarios {
-  with_tool(() => {
+test "input that can't be used makes the exit code 2" {
+  with_sample_files(() => {
     write_file("broken", rats.replace("]]", "]"))
     write_file("deep", "clue: a\nworkings: " + `[reverse "a" `.repeat(1001))
     expect run_command("carpet broken")
@@ -255,8 +122,8 @@ test "input that can't be used makes the exit code 2" with scenarios {
   })
 }
 
-test "a reader that goes away ends the tool with 141" with scenarios {
-  with_tool(() => {
+test "a reader that goes away ends the tool with 141" {
+  with_sample_files(() => {
     process = start_command("carpet")
     process.close_output()
     expect process.wait_for_exit(1m) == 141
