@@ -16,6 +16,12 @@ pub const carpet = """
     into [synonym "animal" = CAT]]
   """
 
+// Insertions that don't say which of their four positions is meant. A join of twelve has too many
+// ways to try.
+pub fn open_insertions(count: Size) -> Text {
+  `[insert "in" [literal "x"] into [literal "abcde"]]`.repeat(count)
+}
+
 // Checks the first clue in `text`.
 pub fn checked(text: Str) -> (Clue, Findings) {
   var read = Puzzle {}

@@ -65,6 +65,16 @@ test "--clue picks one clue" {
   })
 }
 
+test "--clue can't pick a clue past the end of standard input" {
+  input = """
+    clue: Rats back, sun (4)
+    answer: STAR
+    definition: "sun"
+    workings: [reverse "back" [literal "Rats"]]
+    """
+  expect run_tool("--clue 2", input) == refusal("there's no clue 2, since the last is clue 1")
+}
+
 test "--hints prints hints, and --up-to stops them early" {
   with_sample_files(() => {
     expect run_command("--hints --up-to 2 words rats") == CommandResult {

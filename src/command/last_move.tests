@@ -267,3 +267,48 @@ test "a last move that would spell out the answer isn't printed or counted" {
       """,
   }
 }
+
+test "each part of a last move is judged alone, for whether it holds the answer" {
+  input = """
+    synonym: "world" = PLANET
+    abbreviation: "time" = T
+    abbreviation: "energy" = E
+
+    clue: World without time, aircraft (5)
+    answer: PLANE
+    definition: "aircraft"
+    workings: [delete "without" [abbreviation "time" = T] from [synonym "World" = PLANET]]
+
+    clue: Energy in el, fish (3)
+    answer: EEL
+    definition: "fish"
+    workings: [insert "in" [abbreviation "Energy" = E] into [literal "el"]]
+    """
+  expect run_tool("--hints", input) == CommandResult {
+    stdout: """
+      Clue 1: World without time, aircraft (5)
+        Hint 1 of 8: Look for the definition in "aircraft".
+        Hint 2 of 8: The wordplay has a deletion.
+        Hint 3 of 8: There's a deletion at "without".
+        Hint 4 of 8: Find an abbreviation of "time", in 1 letter.
+        Hint 5 of 8: Find a synonym of "World", in 6 letters.
+        Hint 6 of 8: The answer fits P _ _ _ _
+        Hint 7 of 8: You get T from "time".
+        Hint 8 of 8: The answer fits P _ A _ E
+        The answer follows from the clue.
+
+      Clue 2: Energy in el, fish (3)
+        Hint 1 of 9: Look for the definition in "fish".
+        Hint 2 of 9: The wordplay has an insertion.
+        Hint 3 of 9: There's an insertion at "in".
+        Hint 4 of 9: Find an abbreviation of "Energy", in 1 letter.
+        Hint 5 of 9: Use the letters of "el".
+        Hint 6 of 9: The answer fits E _ _
+        Hint 7 of 9: You get E from "Energy".
+        Hint 8 of 9: Put E inside EL.
+        Hint 9 of 9: The answer fits E _ L
+        The answer follows from the clue.
+
+      """,
+  }
+}
