@@ -1,15 +1,11 @@
-import ./helpers { carpet, checked }
+import ./helpers { carpet, checked, clue_for, open_insertions }
 
 fn faults_in(text: Str) -> Text {
   (clue, findings) = checked(text)
   findings.faults.map(fault => describe(fault, clue.answer)).join("\n")
 }
 
-// Describes the faults of some workings, in a clue that has all the words that they quote.
-fn faults_of(workings: Str, answer: Str) -> Text {
-  words = "by a an at ab abcd tool stress & banana"
-  faults_in("clue: {words}\nanswer: {answer}\ndefinition: \"by\"\nworkings: {workings}")
-}
+fn faults_of(workings: Str, answer: Str) -> Text { faults_in(clue_for(workings, answer)) }
 
 test "a bad anagram names the letters that differ" {
   text = `[anagram "by" [literal "tool"]]`
@@ -77,8 +73,7 @@ test "other steps that go wrong" {
 }
 
 test "too many ways leave a clue undecided, and not wrong" {
-  workings = "[join {`[insert "a" [literal "a"] into [literal "banana"]]`.repeat(20)}]"
-  (clue, findings) = checked("clue: a banana\nanswer: A\ndefinition: \"a\"\nworkings: {workings}")
+  (clue, findings) = checked(clue_for("[join {open_insertions(20)}]", "A"))
   expect findings.verdict() == :undecided
   expect describe(findings.faults[0], clue.answer)
     == "The join has too many ways to try: add = LETTERS to the steps inside it."

@@ -1,4 +1,4 @@
-import ./helpers { carpet, checked }
+import ./helpers { carpet, checked, clue_for }
 
 fn hints_for(text: Str) -> Text {
   (clue, findings) = checked(text)
@@ -6,11 +6,7 @@ fn hints_for(text: Str) -> Text {
   hints(clue, findings.worked).map(describe).join("\n")
 }
 
-// Gives the hints for some workings, in a clue that has all the words that they quote.
-fn hints_of(workings: Str, answer: Str) -> Text {
-  words = "word up topless spot idol flat pitch x ox"
-  hints_for("clue: {words}\nanswer: {answer}\ndefinition: \"word\"\nworkings: {workings}")
-}
+fn hints_of(workings: Str, answer: Str) -> Text { hints_for(clue_for(workings, answer)) }
 
 test "hints get gradually stronger" {
   expect hints_for(carpet) == """

@@ -1,15 +1,20 @@
 import random { Rng }
-import ./helpers { carpet, checked }
+import ./helpers { carpet, checked, clue_for, open_insertions }
 import ./coverage
 import ./samples { Sample, sample_from }
 
-fn explained(text: Str) -> Text {
+fn report_on(text: Str, style: Style = :explanation) -> Text {
   (clue, findings) = checked(text)
-  report(1, clue, findings, :explanation).trim_end()
+  report(1, clue, findings, style).trim_suffix("\n")
+}
+
+// Returns the lines of a report that come after the clue itself.
+fn printed(text: Str, style: Style) -> List<Text> {
+  report_on(text, style).lines()[1..].map(line => "{line.trim()}")
 }
 
 test "an explanation shows each step, innermost first" {
-  expect explained(carpet) == """
+  expect report_on(carpet) == """
     Clue 1: Right exercise in animal's rug (6)
       Answer: CARPET
       Definition: "rug"
@@ -32,7 +37,7 @@ test "each operation has its own wording" {
     workings: [anagram "b" [anagram "c" [reverse "d" [behead "e" [curtail "f"
       [delete "g" [literal "an"] from [literal "bananas"] = BANAS]]]] = NAA]]
     """
-  expect explained(text).lines()[4..12].join("\n").replace("    \"", "\"") == """
+  expect report_on(text).lines()[4..12].join("\n").replace("    \"", "\"") == """
     "an"       as written                     = AN
     "bananas"  as written                     = BANANAS
     "g"        BANANAS without AN: B[AN]ANAS  = BANAS
@@ -52,7 +57,7 @@ test "hidden words and single letters are shown where they came from" {
     workings: [join [first "b" [literal "big"] [literal "dog"]] [last "c" [literal "is"]]
       [hidden "d" [literal "chocolate rabbit"] = LATER]]
     """
-  expect explained(text).contains(
+  expect report_on(text).contains(
     each(
       "first letters of BIG, DOG",
       "last letter of IS",
@@ -70,14 +75,14 @@ test "a choice that makes just one letter says so" {
     workings: [join [odd "b" [literal "at"]] [even "c" [literal "owl"]]
       [middle "d" [literal "owl"]]]
     """
-  expect explained(text)
+  expect report_on(text)
     .contains(each("odd letter of AT", "even letter of OWL", "middle letter of OWL"))
 }
 
 test "words are pointed out beside other faults" {
   text =
     carpet.replace(`link: "'s"`, `link: "in animal"`).replace("answer: CARPET", "answer: CATRPE")
-  expect explained(text.replace("Right exercise in", "Right\texercise, café, in")) == """
+  expect report_on(text.replace("Right exercise in", "Right\texercise, café, in")) == """
     Clue 1: Right exercise, café, in animal's rug (6)
       Answer: CATRPE
       Definition: "rug"
@@ -101,7 +106,7 @@ test "every fault, quotation and misused word is printed, however many there are
     link: "a b c d" "x"
     workings: [synonym "y"]
     """
-  expect explained(text) == """
+  expect report_on(text) == """
     Clue 1: a b c d e f g h (2)
       Answer: CAT
       Definition: "a b", "c" and "d"
@@ -125,8 +130,8 @@ test "every fault, quotation and misused word is printed, however many there are
 test "a fraction or a Roman numeral is a word, which has to be quoted" {
   numeral = each("½", "Ⅳ", "²")
   text = carpet.replace("rug (6)", "rug {numeral} (6)")
-  expect explained(text).contains("Unused: \"{numeral}\"\n")
-  expect explained("{text}\nlink: \"{numeral}\"").ends_with("The answer follows from the clue.")
+  expect report_on(text).contains("Unused: \"{numeral}\"\n")
+  expect report_on("{text}\nlink: \"{numeral}\"").ends_with("The answer follows from the clue.")
 }
 
 test "an unfinished search for the clue's words is admitted" {
@@ -137,12 +142,6 @@ test "an unfinished search for the clue's words is admitted" {
   }
 
   expect report(1, clue, unsure, :explanation).contains("repeats itself too much")
-}
-
-// Returns the lines of a report that come after the clue itself.
-fn printed(text: Str, style: Style) -> List<Text> {
-  (clue, findings) = checked(text)
-  report(1, clue, findings, style).lines()[1..].map(line => "{line.trim()}")
 }
 
 test "printed hints hold the answer only where they quote the clue" (seed: u32) {
@@ -422,13 +421,11 @@ test "advice on initials is given just for the step that goes wrong, after its f
 
 test "there's no advice on initials if no step goes wrong" {
   initials = `[first "of" [literal "big angry dogs"]]`
-  open = `[insert "of" [literal "big"] into [literal "angry"]]`.repeat(20)
   (workings, verdict) = each(
     ("[join [anagram \"of\" {initials}] {initials}]", Verdict.undecided),
-    ("[join {initials} {open}]", Verdict.undecided),
+    ("[join {initials} {open_insertions(20)}]", Verdict.undecided),
     (initials.replace("]]", "] = B]"), Verdict.wrong),
   )
-  text = "clue: evil of big angry dogs\nanswer: BAD\ndefinition: \"evil\"\nworkings: {workings}"
-  lines = printed(text, :explanation)
+  lines = printed(clue_for(workings, "BAD"), :explanation)
   expect lines.last() == conclusion(verdict) and not lines.any(line => is_advice(line))
 }

@@ -1,5 +1,6 @@
 import scan
 import ./faults
+import ./helpers { open_insertions }
 import ./letters { letters_of, spell }
 
 // The only homophones in these tests. Some would chain, and AABB is made by an insertion.
@@ -71,11 +72,10 @@ test "only the outermost anagram can leave its letters to the answer" {
 
 test "workings with too many ways are asked to say more, and can then be solved" {
   count = each(12, 40)
-  open = `[insert "in" [literal "x"] into [literal "abcde"]]`
+  open = open_insertions(count)
   answer = "ABCDXE".repeat(count)
-  expect solved("[join {open.repeat(count)}]", answer) == "too open at join"
-  expect solved("[join {open.replace("]]", "] = ABCDXE]").repeat(count)}]", answer)
-    .ends_with(answer)
+  expect solved("[join {open}]", answer) == "too open at join"
+  expect solved("[join {open.replace("]]", "] = ABCDXE]")}]", answer).ends_with(answer)
 }
 
 // The model below works on plain text, and shares nothing with the solver.
@@ -331,7 +331,7 @@ table unknown_step(unknown: Unknown) -> Text {
   :anagram       => `[anagram "x" [literal "ab"]]`
   :hidden        => `[hidden "x" [literal "ab"]]`
   :homophone     => `[homophone "x" [literal "ab"]]`
-  :too_many_ways => "[join {`[insert "x" [literal "x"] into [literal "abcde"]]`.repeat(12)}]"
+  :too_many_ways => "[join {open_insertions(12)}]"
 }
 
 // Where some workings can be, in relation to an unknown step.

@@ -1,6 +1,7 @@
+import ./helpers { mistake }
 import ./letters { spell }
 
-fn read(text: Str) -> Step {
+fn step_from(text: Str) -> Step {
   var input = scan.new(text)
   step = read_step(edit input)
   input.expect_end()
@@ -9,15 +10,10 @@ fn read(text: Str) -> Step {
 
 // Describes each step, innermost first.
 fn outline(text: Str) -> List<Text> {
-  read(text).in_order().map(step => {
+  step_from(text).in_order().map(step => {
     quotes = step.quotes.map(quote => quote.text).join("+")
     "{step.operation.name}/{quotes}/{spell(step.stated else [])}"
   })
-}
-
-fn mistake(text: Str) -> Text {
-  _ = read(text) catch scan.ParseError(e) { return "{e.line}:{e.column} {e.message}" }
-  "no mistake"
 }
 
 test "steps nest" {
@@ -31,19 +27,23 @@ test "a join needs no words, and any step may say what it makes" {
 }
 
 test "a mistake is reported where it is" {
-  expect mistake(`reverse`) == "1:1 expected a step in square brackets"
-  expect mistake(`[shuffle "x"]`).starts_with("1:2 expected one of these operations: literal, ")
-  expect mistake(`[literal "a" "b"]`) == "1:1 literal needs exactly one quotation from the clue"
-  expect mistake(`[reverse [literal "a"]]`)
+  expect mistake(step_from, `reverse`) == "1:1 expected a step in square brackets"
+  expect mistake(step_from, `[shuffle "x"]`)
+    .starts_with("1:2 expected one of these operations: literal, ")
+  expect mistake(step_from, `[literal "a" "b"]`)
+    == "1:1 literal needs exactly one quotation from the clue"
+  expect mistake(step_from, `[reverse [literal "a"]]`)
     == "1:1 reverse needs the clue words that call for it, in double quotes"
-  expect mistake(`[insert "in" [literal "a"] [literal "b"]]`)
+  expect mistake(step_from, `[insert "in" [literal "a"] [literal "b"]]`)
     == "1:28 expected the word into between the two parts"
-  expect mistake(`[join [literal "a"]]`) == "1:20 expected a step in square brackets"
-  expect mistake(`[synonym "a" = ]`) == "1:16 expected some letters"
-  expect mistake(`[literal "a]`) == "1:10 this quotation isn't closed on its line"
-  expect mistake(`[literal "?"]`) == "1:10 this quotation has no words"
-  expect mistake("[reverse \"a\"\n  [literal \"b\"]\n")
+  expect mistake(step_from, `[join [literal "a"]]`) == "1:20 expected a step in square brackets"
+  expect mistake(step_from, `[synonym "a" = ]`) == "1:16 expected some letters"
+  expect mistake(step_from, `[literal "a]`) == "1:10 this quotation isn't closed on its line"
+  expect mistake(step_from, `[literal "?"]`) == "1:10 this quotation has no words"
+  expect mistake(step_from, "[reverse \"a\"\n  [literal \"b\"]\n")
     == "3:1 expected ] to close the [reverse on line 1"
 }
 
-test "endless nesting is refused" { expect read(`[reverse "a" `.repeat(2000)) fails TooDeep {} }
+test "endless nesting is refused" {
+  expect step_from(`[reverse "a" `.repeat(2000)) fails TooDeep {}
+}
