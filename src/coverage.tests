@@ -43,7 +43,8 @@ test "a search that can't be finished says so, and still points out words" {
   expect not found.is_best and found.unused.has(0) and found.unused.has(59)
 }
 
-type Clue = List<Bool> where 1 <= it.size <= 7
+// Which of two words is at each place in a clue.
+type WordPattern = List<Bool> where 1 <= it.size <= 7
 type Cuts = List<(u8, u8)> where it.size <= 5
 
 // Tries every place for every quotation, and returns how often each word is used for each choice.
@@ -62,7 +63,7 @@ fn every_layout(clue: [Text], quotes: [List<Text>]) -> List<List<Int>> {
   layouts
 }
 
-test "the words pointed out are those of a best layout" (pattern: Clue, cuts: Cuts) {
+test "the words pointed out are those of a best layout" (pattern: WordPattern, cuts: Cuts) {
   clue = pattern.map(is_first => if is_first { "a" } else { "b" }).map(word => "{word}")
   quotes = cuts.map(((start, size)) => copy clue[start % clue.size..].first_items(size % 3 + 1))
   positions = List.filled_by(clue.size, at => Size(at))

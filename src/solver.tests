@@ -1,7 +1,7 @@
-import scan
 import ./faults
 import ./helpers { open_insertions }
 import ./letters { letters_of, spell }
+import ./workings { step_from }
 
 // The only homophones in these tests. Some would chain, and AABB is made by an insertion.
 const homophones: List<(Text, Text)> = [
@@ -21,8 +21,7 @@ fn homophone_list() -> WordList {
 
 // Returns the letters of each step, innermost first, or else where the solver got stuck.
 fn solved(text: Str, answer: Str) -> Text {
-  var input = scan.new(text)
-  step = workings.read_step(edit input)
+  step = step_from(text)
   worked = solve(step, letters_of(answer), homophone_list()) catch stuck {
     return match stuck {
       :dead_end(dead_end) => "dead end at {dead_end.step.operation.name}"
@@ -89,7 +88,8 @@ table Piece | text: Str {
 
 type Choice = odd | even | middle | outer
 
-type Move =
+// One step in building some workings, on a stack of their parts.
+type Action =
   | push(Piece)
   | join
   | reverse
@@ -101,7 +101,7 @@ type Move =
   | choose(Choice)
   | homophone(Piece)
 
-type Moves = List<Move> where it.size <= 8
+type Actions = List<Action> where it.size <= 8
 data Model { workings: Text, makes: Set<Text> }
 
 fn piece_model(piece: Piece) -> Model {
@@ -184,25 +184,25 @@ fn binary_model(
   Model { workings: "[{name} \"x\" {first.workings} {keyword} {second.workings}]", makes }
 }
 
-// Runs the moves on a stack of models, where a missing part is the piece AB.
-fn model_of(moves: [Move]) -> Model {
+// Runs the actions on a stack of models, where a missing part is the piece AB.
+fn model_of(actions: [Action]) -> Model {
   var stack = List<Model>()
-  for move in moves {
-    if move is :push(piece) {
+  for action in actions {
+    if action is :push(piece) {
       stack.push(piece_model(piece))
       continue
     }
 
     top = stack.pop() else piece_model(:ab)
-    below = if move is :join | :insert | :delete { stack.pop() } else { none }
-    stack.push(apply(move, below else piece_model(:ab), top))
+    below = if action is :join | :insert | :delete { stack.pop() } else { none }
+    stack.push(apply(action, below else piece_model(:ab), top))
   }
 
   stack.pop() else piece_model(:ab)
 }
 
-fn apply(move: Move, below: Model, top: Model) -> Model {
-  match move {
+fn apply(action: Action, below: Model, top: Model) -> Model {
+  match action {
     :push(piece) => piece_model(piece)
     :reverse => unary_model("reverse", top, word => word.bytes.reversed().utf8_lossy())
     :behead => unary_model("behead", top, word => word[1..])
@@ -228,8 +228,8 @@ fn apply(move: Move, below: Model, top: Model) -> Model {
   }
 }
 
-test "accepts just the answers that a plain model can make" (moves: Moves) {
-  model = model_of(moves)
+test "accepts just the answers that a plain model can make" (actions: Actions) {
+  model = model_of(actions)
   for made in model.makes.keys().first_items(10) {
     // Each rotation is a near miss, unless the model makes it too.
     for at in 0..made.size {
@@ -241,65 +241,66 @@ test "accepts just the answers that a plain model can make" (moves: Moves) {
   if model.makes.is_empty() { expect solved(model.workings, "A").starts_with("dead end") }
 }
 
+// How a step turns out: the way of making its part that it uses, or else its fault.
+type Outcome = made_from(Text) | fault(Text)
+
+// Solves a step that says that it turns `part` into `made`, by itself or inside another step.
+fn outcome_of(name: Str, part: Model, made: Str, is_inner: Bool) -> Outcome {
+  text = "[{name} \"x\" {part.workings} = {made}]"
+  step = step_from(if is_inner { "[first \"y\" {text}]" } else { text })
+  answer = letters_of(if is_inner { made[..1] } else { made })
+  worked = solve(step, answer, homophone_list()) catch stuck {
+    return :fault(faults.describe(:stuck(stuck), answer))
+  }
+
+  inputs = if is_inner { worked.parts[0].inputs() } else { worked.inputs() }
+  :made_from(spell(inputs[0]))
+}
+
 test "an anagram needs some way of making its part that it changes, at any depth" (
-  moves: Moves,
+  actions: Actions,
   is_inner: Bool,
 ) {
-  part = model_of(moves)
+  part = model_of(actions)
   for word in part.makes.keys().first_items(10) {
     for made in [word, sorted_letters(word), word[1..] + "A"] {
-      anagram = "[anagram \"x\" {part.workings} = {made}]"
-      var input = scan.new(if is_inner { "[first \"y\" {anagram}]" } else { anagram })
-      step = workings.read_step(edit input)
-      answer = letters_of(if is_inner { made[..1] } else { made })
       fodder = fodder_for(made, part)
-
-      worked = solve(step, answer, homophone_list()) catch stuck {
-        expect fodder.is_empty()
-        fault = faults.describe(:stuck(stuck), answer)
-        if part.makes.has(made) {
-          expect fault == "The anagram at \"x\" moves no letter of {made}."
-        } else {
-          expect fault.starts_with("The anagram at \"x\" can't turn ")
+      match outcome_of("anagram", part, made, is_inner) {
+        :made_from(way) => expect fodder.has(way)
+        :fault(fault) => {
+          expect fodder.is_empty()
+          if part.makes.has(made) {
+            expect fault == "The anagram at \"x\" moves no letter of {made}."
+          } else {
+            expect fault.starts_with("The anagram at \"x\" can't turn ")
+          }
         }
-
-        continue
       }
-
-      shown = if is_inner { worked.parts[0].inputs() } else { worked.inputs() }
-      expect fodder.has(spell(shown[0]))
     }
   }
 }
 
 test "a hidden word needs some way of making its part that has more to it, at any depth" (
-  moves: Moves,
+  actions: Actions,
   is_inner: Bool,
 ) {
-  part = model_of(moves)
+  part = model_of(actions)
   for word in part.makes.keys().first_items(10) {
     for made in [word, word[1..], word[..word.size - 1], word[1..] + "A", word + "A"] {
       if made == "" { continue }
 
-      hidden = "[hidden \"x\" {part.workings} = {made}]"
-      var input = scan.new(if is_inner { "[first \"y\" {hidden}]" } else { hidden })
-      step = workings.read_step(edit input)
-      answer = letters_of(if is_inner { made[..1] } else { made })
       is_hidden = part.makes.any(way => way != made and way.contains(made))
-
-      _ = solve(step, answer, homophone_list()) catch stuck {
-        expect not is_hidden
-        fault = faults.describe(:stuck(stuck), answer)
-        if part.makes.has(made) {
-          expect fault == "The hidden word at \"x\" leaves out no letter of {made}."
-        } else {
-          expect fault.starts_with("The hidden word at \"x\" can't find {made}, in one piece")
+      match outcome_of("hidden", part, made, is_inner) {
+        :made_from(_) => expect is_hidden
+        :fault(fault) => {
+          expect not is_hidden
+          if part.makes.has(made) {
+            expect fault == "The hidden word at \"x\" leaves out no letter of {made}."
+          } else {
+            expect fault.starts_with("The hidden word at \"x\" can't find {made}, in one piece")
+          }
         }
-
-        continue
       }
-
-      expect is_hidden
     }
   }
 }
@@ -315,8 +316,8 @@ test "a homophone shows the way of making its part that the list pairs, at any d
   expect solved("[homophone \"x\" {later}]", each("BBA", "ABA")) == "dead end at homophone"
 }
 
-test "a homophone needs some way of making its part that the list pairs" (moves: Moves) {
-  part = model_of(moves)
+test "a homophone needs some way of making its part that the list pairs" (actions: Actions) {
+  part = model_of(actions)
   for piece in Piece.all {
     model = homophone_model(part, piece.text)
     expect solved(model.workings, piece.text).starts_with("dead end") == model.makes.is_empty()
@@ -348,12 +349,12 @@ fn set_in(setting: Setting, workings: Str) -> Text {
 }
 
 test "a step that goes wrong is found, wherever the unknown steps are" (
-  moves: Moves,
+  actions: Actions,
   below: Unknown?,
   settings: Settings,
   is_wrong: Bool,
 ) {
-  model = model_of(moves)
+  model = model_of(actions)
   made = model.makes.keys().first() else return
 
   // If the unknown step is below the one that's checked, a step between them states its letters.

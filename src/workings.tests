@@ -1,7 +1,7 @@
 import ./helpers { mistake }
 import ./letters { spell }
 
-fn step_from(text: Str) -> Step {
+pub fn step_from(text: Str) -> Step {
   var input = scan.new(text)
   step = read_step(edit input)
   input.expect_end()
