@@ -1,8 +1,10 @@
 // Reads the group's files, which hold clues with their workings, and entries for the word list.
 import scan { Scanner }
 import unicode
+import ./lengths { split_length }
 import ./letters { Letters, letters_of }
 import ./operations { Operation }
+import ./pasted_text { plain_text }
 import ./phrases { Phrase }
 import ./word_list { WordList }
 import ./workings { Step, name_bytes, read_letters, read_quotes, read_step }
@@ -53,30 +55,6 @@ pub fn Puzzle.read(edit self, text: Str) {
   }
 
   if draft is some(last) { @clues.push(last.finish(input)) }
-}
-
-// Text that's pasted in may have characters that can't be seen, or that look like others. This
-// drops the format characters, such as zero-width spaces, and leaves one kind of space and one line
-// ending, so that no other code has to know about them.
-fn plain_text(text: Str) -> Text {
-  var plain = "", is_after_cr = false
-  for character in text.chars {
-    match unicode.category(character) {
-      :format => continue  // It doesn't even part a CR from its LF.
-      :space_separator => plain.push(' ')
-      _ if character == '\n' and is_after_cr => {}
-      _ if ends_line(character) => plain.push('\n')
-      else => plain.push_char(character)
-    }
-
-    is_after_cr = character == '\r'
-  }
-
-  plain
-}
-
-fn ends_line(character: Char) -> Bool {
-  character is '\n' | '\r' | '\u{b}' | '\u{c}' | '\u{85}' | '\u{2028}' | '\u{2029}'
 }
 
 fn read_label(edit input: Scanner) -> Label {
@@ -200,59 +178,4 @@ fn Draft.check_workings(self, input: Scanner, kind: Kind) {
 fn Draft.start_of(self, wanted: Detail) -> Size? {
   (_, start) = try @detail_starts.first_where(((detail, _)) => detail == wanted)
   start
-}
-
-// Takes a length such as (7), (4,3), (6',3) or (7, two words) off the end of a clue, and adds it
-// up. Anything else in brackets is left among the clue's words.
-fn split_length(line: Str) -> (Str, Int?) {
-  (text, some(bracketed)) = line.cut_last('(') else return (line, none)
-  inside = bracketed.strip_suffix(")") else return (line, none)
-  length = without_attached_apostrophes(without_word_count(inside))
-  var total = 0
-  for numbers in unicode.split_where(length, separates_lengths) {
-    if numbers.is_blank() { return (line, none) }
-    for number in numbers.words() {
-      size = number.to_int() else return (line, none)
-      total = total.checked_add(size) else return (line, none)
-    }
-  }
-
-  (text, total)
-}
-
-// Takes an ending such as ", two words" or ", 2 words" off a length.
-fn without_word_count(length: Str) -> Str {
-  (numbers, some(ending)) = length.cut_last(',') else return length
-  [written, noun] = ending.words().list() else return length
-  count = without_attached_apostrophes(written).trim()
-  is_one_word = Phrase(count).words is [word] and word.start == 0 and word.end == count.size
-  if is_one_word and noun.equals_no_case_ascii("words") { numbers } else { length }
-}
-
-// Puts a space for each apostrophe that's straight before or after a number, as in (6',3). Any
-// other apostrophe has to part two numbers, as a comma does.
-fn without_attached_apostrophes(length: Str) -> Text {
-  characters = length.char_list()
-  var plain = ""
-  for at, character in characters {
-    is_attached = [at - 1, at + 1].any(
-      beside => characters.get(beside) is some(other) and unicode.is_digit(other)
-    )
-    plain.push_char(if is_attached and is_apostrophe(character) { ' ' } else { character })
-  }
-
-  plain
-}
-
-fn separates_lengths(character: Char) -> Bool {
-  character == ',' or unicode.category(character) == :dash_punctuation or is_apostrophe(character)
-}
-
-// Unicode has no category for these. The lines have the marks that are typed for an apostrophe,
-// the modifier letters like them, their full-width forms, and those of Armenian, Hebrew and N'Ko.
-fn is_apostrophe(character: Char) -> Bool {
-  character is '\'' | '‘' | '’' | '‛' | '❛' | '❜' | '`' | '´' | '′' | '\u{2035}'
-    or character is '\u{2b9}' | '\u{2bb}'..='\u{2bf}' | '\u{2c8}' | '\u{2ca}' | '\u{2cb}'
-    or character is '\u{ff07}' | '\u{ff40}'
-    or character is '\u{55a}' | '\u{5f3}' | '\u{7f4}' | '\u{7f5}'
 }
