@@ -1,36 +1,53 @@
-// The length at the end of a clue.
+// The length at the end of a clue, such as (7), (4,3), (6',3) or (7, two words). Its form is:
+//
+//   length    = "(" number { [separator] number } [ending] ")"
+//   separator = a comma, or any kind of dash or apostrophe
+//   ending    = "," count " words", in any case
+//   count     = one word or number, as a clue's words go
+//
+// Spaces may go between any of these, and are enough to part two numbers. An apostrophe straight
+// before or after a digit belongs to that number, and isn't a separator.
 import unicode
-import ./phrases { Phrase }
+import ./phrases { is_one_word }
 
-// Takes a length such as (7), (4,3), (6',3) or (7, two words) off the end of a clue, and adds it
-// up. Anything else in brackets is left among the clue's words.
+// Returns the clue without its length, and the total of the length's numbers. Anything else in
+// brackets is left among the clue's words.
 pub fn split_length(line: Str) -> (Str, Int?) {
   (text, some(bracketed)) = line.cut_last('(') else return (line, none)
   inside = bracketed.strip_suffix(")") else return (line, none)
-  length = without_attached_apostrophes(without_word_count(inside))
-  var total = 0
-  for numbers in unicode.split_where(length, separates_lengths) {
-    if numbers.is_blank() { return (line, none) }
-    for number in numbers.words() {
-      size = number.to_int() else return (line, none)
-      total = total.checked_add(size) else return (line, none)
-    }
-  }
-
+  total = read_length(inside) else return (line, none)
   (text, total)
 }
 
-// Takes an ending such as ", two words" or ", 2 words" off a length.
-fn without_word_count(length: Str) -> Str {
-  (numbers, some(ending)) = length.cut_last(',') else return length
-  [written, noun] = ending.words().list() else return length
-  count = without_attached_apostrophes(written).trim()
-  is_one_word = Phrase(count).words is [word] and word.start == 0 and word.end == count.size
-  if is_one_word and noun.equals_no_case_ascii("words") { numbers } else { length }
+fn read_length(inside: Str) -> Int? {
+  // "words" comes off first, so that an apostrophe can't pass for the space before it.
+  counted = strip_last_word(inside, "words")
+  plain = without_attached_apostrophes(counted else inside)
+  if counted is none { return add_up(plain) }
+
+  (numbers, some(count)) = plain.cut_last(',') else return none
+  if is_one_word(count.trim()) { add_up(numbers) } else { none }
 }
 
-// Puts a space for each apostrophe that's straight before or after a number, as in (6',3). Any
-// other apostrophe has to part two numbers, as a comma does.
+// Returns none unless the text's last word is `word`, in any case.
+fn strip_last_word(text: Str, word: Str) -> Str? {
+  last = try text.words().last()
+  if last.equals_no_case_ascii(word) { text.trim_end().strip_suffix(last) } else { none }
+}
+
+// Returns none unless these are all numbers, with one on each side of every separator, and their
+// total fits in an Int.
+fn add_up(numbers: Str) -> Int? {
+  var total = 0
+  for group in unicode.split_where(numbers, is_separator) {
+    if group.is_blank() { return none }
+    for number in group.words() { total = try total.checked_add(try number.to_int()) }
+  }
+
+  total
+}
+
+// Puts a space for each apostrophe that's beside a digit, so that (1'5) still has two numbers.
 fn without_attached_apostrophes(length: Str) -> Text {
   characters = length.char_list()
   var plain = ""
@@ -44,7 +61,7 @@ fn without_attached_apostrophes(length: Str) -> Text {
   plain
 }
 
-fn separates_lengths(character: Char) -> Bool {
+fn is_separator(character: Char) -> Bool {
   character == ',' or unicode.category(character) == :dash_punctuation or is_apostrophe(character)
 }
 

@@ -29,6 +29,12 @@ pub fn Phrase.new(text: Str) -> Phrase {
   Phrase { text, words }
 }
 
+// Whether the text is one word and nothing else. A phrase skips punctuation, so 'two' in its
+// quotation marks has just one word too, but that word doesn't fill the text.
+pub fn is_one_word(text: Str) -> Bool {
+  Phrase(text).words is [word] and text[word.start..word.end] == text
+}
+
 pub spec fn keys_in(phrase: Phrase) -> List<Text> { phrase.words.map(word => word.key) }
 
 pub fn Phrase.keys(self) -> List<Text> {

@@ -12,6 +12,11 @@ test "hyphens and apostrophes end a word" {
 
 test "numbers and symbols are words" { expect keys_of("£10 for R&B") == "£ 10 FOR R & B" }
 
+test "one word has no other word or punctuation with it" {
+  expect is_one_word(each("two", "2", "de\u{301}ux", "½"))
+  expect not is_one_word(each("", "twenty-one", "'two", "two!"))
+}
+
 test "each kind of symbol is a word, so it can't go unused unnoticed" {
   symbol = each("&", "@", "%", "#", "$", "€", "+", "×", "°", "©")
   expect keys_of("a{symbol}b") == "A {symbol} B"
