@@ -206,9 +206,9 @@ pub fn Findings.verdict(self) -> Verdict {
   claim (result == :follows)
     == (@faults.is_empty() and @coverage.unused.is_empty() and @coverage.reused.is_empty())
   claim (result is :follows | :words_misused) == @faults.is_empty()
-  claim if result == :undecided { @faults.first() is some(:stuck(:unstated(_) | :too_open(_))) }
+  claim if result == :undecided { @faults.first() is some(:stuck(:undecided(_))) }
 
-  if @faults.any(fault => fault is not :stuck(:unstated(_) | :too_open(_))) { return :wrong }
+  if @faults.any(fault => fault is not :stuck(:undecided(_))) { return :wrong }
   if not @faults.is_empty() { return :undecided }
   if @coverage.unused.is_empty() and @coverage.reused.is_empty() {
     :follows

@@ -14,9 +14,9 @@ pub fn describe(fault: Fault, answer: Letters) -> Text {
     :misquoted(quote) => "The clue doesn't say {quoted([quote])}."
     :unsupported(source) => describe_unsupported(source)
     :stuck(:other_answer(made)) => "The workings make {spell(made)}, not {spell(answer)}."
-    :stuck(:unstated(step)) =>
+    :stuck(:undecided(:unstated(step))) =>
       "{subject(step)} has to say what it makes: add = LETTERS before its ]."
-    :stuck(:too_open(step)) =>
+    :stuck(:undecided(:too_open(step))) =>
       "{subject(step)} has too many ways to try: add = LETTERS to the steps inside it."
     :stuck(:dead_end(dead_end)) => "{subject(dead_end.step)} {describe_dead_end(dead_end)}"
   }

@@ -89,8 +89,12 @@ fn letters_of_each(parts: [Frozen<Worked>]) -> List<Letters> { parts.map(part =>
 pub type Stuck =
   | dead_end(DeadEnd)
   | other_answer(Letters)  // No step goes wrong, but the last says that it makes these letters.
-  | unstated(Step)  // This free step doesn't say what it makes, so nothing can be decided.
-  | too_open(Step)  // There are too many ways to try at this step, so nothing can be decided.
+  | undecided(Doubt)       // No step was found to go wrong, but one couldn't be checked.
+
+// Why a step couldn't be checked.
+pub type Doubt =
+  | unstated(Step)  // This free step doesn't say what it makes.
+  | too_open(Step)  // There are too many ways to try at this step.
 
 // A step that can't make `wanted`, or anything at all if that's none, from any of the inputs tried.
 pub data DeadEnd { step: Step, wanted: Letters?, tried: List<List<Letters>> }
@@ -115,15 +119,17 @@ pub fn solve(workings: Step, answer: Letters, word_list: WordList) -> Worked {
   }
 
   // They're only left undecided if a step keeps its letters back, or there's too much to try.
-  claim if fails Stuck.unstated(_) { not states_enough(workings) }
-  claim if fails Stuck.too_open(_) { effort(workings) > letter_budget }
+  claim if fails Stuck.undecided(:unstated(_)) { not states_enough(workings) }
+  claim if fails Stuck.undecided(:too_open(_)) { effort(workings) > letter_budget }
 
   wanted = workings.stated else answer
   var budget = letter_budget
   found = find_ways(workings, wanted, word_list, edit budget)
   if wanted != answer { fail Stuck.other_answer(wanted) }
-  if found.doubt is some(doubt) { fail doubt }
-  found.ways[0].value
+  match found {
+    :decided(ways) => ways[0].value
+    :trusted(_, doubt) | :unknown(doubt) => fail Stuck.undecided(doubt)
+  }
 }
 
 // The ways to make one step, each with different letters.
@@ -161,17 +167,27 @@ spec fn all_fill_in(
   ways.size > 0 and every way in ways { is_way(way.value, step, wanted, word_list) }
 }
 
-// `doubt` is about the first step, in this one or below it, whose letters couldn't be worked out.
-// If there is one, the ways are only good for finding a later dead end, and there may be none.
-data Found { ways: Ways, doubt: Stuck? }
+// What's known of a step that isn't a dead end. If there are ways, there's at least one. A doubt is
+// about the first step, this one or one inside it, that couldn't be checked.
+type Found =
+  | decided(Ways)
+  | trusted(Ways, Doubt)  // These ways are only good for finding a later dead end.
+  | unknown(Doubt)        // There's no telling what letters it makes.
 
-// Returns one way for each run of letters that the step can make. All of them are kept, because
-// it may be a later step that shows where an insertion or a deletion had to be. A doubt doesn't end
-// the search, since another step may be plainly wrong.
+spec fn Found.doubt(self) -> Doubt? {
+  match self {
+    :decided(_) => none
+    :trusted(_, doubt) | :unknown(doubt) => doubt
+  }
+}
+
+// Finds one way for each run of letters that the step can make, and fails with a dead end if there
+// is none. All of them are kept, because it may be a later step that shows where an insertion or a
+// deletion had to be. A doubt doesn't end the search, since another step may be plainly wrong.
 fn find_ways(step: Step, wanted: Letters?, word_list: WordList, edit budget: Int) -> Found {
   proved require step.stated is none or step.stated == wanted
-  claim if succeeds {
-    result.ways.is_empty() or misses_nothing(result.ways, step, wanted, word_list)
+  claim if succeeds and result is :decided(ways) | :trusted(ways, _) {
+    ways.size > 0 and misses_nothing(ways, step, wanted, word_list)
   }
 
   claim if fails Stuck.dead_end(_) {
@@ -180,26 +196,26 @@ fn find_ways(step: Step, wanted: Letters?, word_list: WordList, edit budget: Int
 
   claim if fails { fails Stuck.dead_end(_) }
   claim if succeeds {
-    match result.doubt {
+    match result.doubt() {
       none => states_enough(step) and (wanted is not none or not step.operation.is_free)
       some(:unstated(_)) => not states_enough(step) or wanted is none and step.operation.is_free
       some(:too_open(_)) => effort(step) > old budget
-      some(:dead_end(_) | :other_answer(_)) => false
     }
   }
 
-  claim if succeeds and result.doubt is none {
-    all_fill_in(result.ways, step, wanted, word_list)
+  claim if succeeds and result is :decided(ways) {
+    all_fill_in(ways, step, wanted, word_list)
       and budget >= old budget - effort(step)
-      and result.ways.size <= if wanted is none { tries(step) } else { 1 }
+      and ways.size <= if wanted is none { tries(step) } else { 1 }
   }
 
-  var choices = List<Ways>(), doubt: Stuck? = none
+  // `choices` has the ways of each part, unless one is unknown, which always comes with a doubt.
+  var choices = List<Ways>(), has_unknown_part = false, doubt: Doubt? = none
   for at, part in step.parts {
-    invariant choices.size == at
-    invariant every done in 0..at {
-      choices[done].is_empty()
-        or misses_nothing(choices[done], step.parts[done], step.parts[done].stated, word_list)
+    invariant if has_unknown_part { doubt is not none } else { choices.size == at }
+    invariant has_unknown_part or every done in 0..at {
+      choices[done].size > 0
+        and misses_nothing(choices[done], step.parts[done], step.parts[done].stated, word_list)
     }
 
     invariant match doubt {
@@ -208,7 +224,6 @@ fn find_ways(step: Step, wanted: Letters?, word_list: WordList, edit budget: Int
       }
       some(:unstated(_)) => not states_enough(step)
       some(:too_open(_)) => effort(step) > old budget
-      some(:dead_end(_) | :other_answer(_)) => false
     }
 
     invariant if doubt is none {
@@ -222,16 +237,21 @@ fn find_ways(step: Step, wanted: Letters?, word_list: WordList, edit budget: Int
       }
     }
 
-    inner = find_ways(part, part.stated, word_list, edit budget)
-    choices.push(inner.ways)
-    if doubt is none { doubt = inner.doubt }
+    match find_ways(part, part.stated, word_list, edit budget) {
+      :decided(ways) => choices.push(ways)
+      :trusted(ways, inner) => {
+        choices.push(ways)
+        if doubt is none { doubt = inner }
+      }
+      :unknown(inner) => {
+        has_unknown_part = true
+        if doubt is none { doubt = inner }
+      }
+    }
   }
 
-  if step.operation.is_free and wanted is none {
-    return Found { ways: [], doubt: doubt else Stuck.unstated(step) }
-  }
-
-  if choices.any(choice => choice.is_empty()) { return Found { ways: on_trust(wanted), doubt } }
+  if step.operation.is_free and wanted is none { return :unknown(doubt else Doubt.unstated(step)) }
+  if has_unknown_part and doubt is some(first) { return on_trust(wanted, first) }
 
   prove if doubt is none {
     exact_cost(step.operation, choices) <= letters_into(step) * tries(step)
@@ -244,7 +264,7 @@ fn find_ways(step: Step, wanted: Letters?, word_list: WordList, edit budget: Int
   if letters_to_write(step.operation, choices) is some(cost) and cost <= budget {
     budget -= cost
   } else {
-    return Found { ways: on_trust(wanted), doubt: doubt else Stuck.too_open(step) }
+    return on_trust(wanted, doubt else Doubt.too_open(step))
   }
 
   tried = combinations(choices)
@@ -253,16 +273,20 @@ fn find_ways(step: Step, wanted: Letters?, word_list: WordList, edit budget: Int
     fail Stuck.dead_end(DeadEnd { step, wanted, tried: tried.map(parts => letters_of_each(parts)) })
   }
 
-  Found { ways, doubt }
+  if doubt is some(first) { :trusted(ways, first) } else { :decided(ways) }
 }
 
-// Stands in for a step that's in doubt, so that the steps around it can be checked against the
-// letters that it states.
-fn on_trust(stated: Letters?) -> Ways {
-  if stated is some(letters) and not letters.is_empty() {
-    [Frozen.of(Worked { operation: :literal, quotes: [], parts: [], letters })]
+// Takes a step that couldn't be checked at its word, so that the steps around it can be checked
+// against the letters that it's meant to make.
+//
+// A literal stands in for it, since a literal needs no parts and may have any letters. That's safe,
+// though it quotes nothing. The steps around it read only its letters, and the doubt goes with
+// every way that's built on it, so `solve` never returns one.
+fn on_trust(wanted: Letters?, take doubt: Doubt) -> Found {
+  if wanted is some(letters) and not letters.is_empty() {
+    :trusted([Frozen.of(Worked { operation: :literal, quotes: [], parts: [], letters })], doubt)
   } else {
-    []
+    :unknown(doubt)
   }
 }
 

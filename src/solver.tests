@@ -26,8 +26,8 @@ fn solved(text: Str, answer: Str) -> Text {
     return match stuck {
       :dead_end(dead_end) => "dead end at {dead_end.step.operation.name}"
       :other_answer(letters) => "makes {spell(letters)}"
-      :unstated(free) => "unstated {free.operation.name}"
-      :too_open(open) => "too open at {open.operation.name}"
+      :undecided(:unstated(free)) => "unstated {free.operation.name}"
+      :undecided(:too_open(open)) => "too open at {open.operation.name}"
     }
   }
 
