@@ -1,7 +1,7 @@
 // Says what's wrong with a clue's workings, in words that can settle an argument.
 import ./checker { Fault, Unsupported }
 import ./letters { Letters, left_over, spell }
-import ./operations { fewest_to_choose_from, results }
+import ./operations { Operation, fewest_to_choose_from, results }
 import ./phrases { Phrase }
 import ./solver { DeadEnd }
 import ./wording { alternatives, quoted, series }
@@ -61,29 +61,58 @@ fn subject(step: Step) -> Text {
 
 fn describe_dead_end(dead_end: DeadEnd) -> Text {
   operation = dead_end.step.operation
-  possible = Set.of(dead_end.tried.flat_map(inputs => results(operation, inputs, none))).keys()
-  match (operation, dead_end.wanted) {
-    (:anagram, some(wanted)) if dead_end.tried.any(inputs => inputs[0] == wanted) =>
-      "moves no letter of {spell(wanted)}."
-    (:anagram, some(wanted)) => bad_anagram(dead_end.tried[0][0], wanted)
-    (:hidden, some(wanted)) if dead_end.tried.any(inputs => inputs[0] == wanted) =>
-      "leaves out no letter of {spell(wanted)}."
-    (:hidden, some(wanted)) =>
-      "can't find {spell(wanted)}, in one piece, in {options(dead_end, 0)}."
-    (:homophone, some(wanted)) =>
-      "has no entry that pairs {spell(wanted)} with {options(dead_end, 0)}."
-    (_, some(wanted)) if not possible.is_empty() =>
-      "can make {alternatives(possible)}, but not {spell(wanted)}.{end_remark(dead_end, wanted)}"
-    (:insert, _) => "needs a container of two letters or more, and has {options(dead_end, 1)}."
-    (:delete, _) if not dead_end.tried.any(inputs => inputs[0] == inputs[1]) =>
-      "can't find {options(dead_end, 0)}, in one piece, in {options(dead_end, 1)}."
-    _ if fewest_to_choose_from(operation) is some(fewest) =>
-      "needs {fewest} letters or more, and has {options(dead_end, 0)}."
-    else => "leaves no letters."
+  wanted = dead_end.wanted else return why_no_letters(dead_end)
+
+  // This comes first, since it's the fault even if the part's other ways have the wrong letters.
+  if required_change(operation) is some(verb) and dead_end.tried.has([wanted]) {
+    return "{verb} no letter of {spell(wanted)}."
+  }
+
+  match operation {
+    :anagram => bad_anagram(dead_end, wanted)
+    :hidden => "can't find {spell(wanted)}, in one piece, in {options(dead_end, :only)}."
+    :homophone => "has no entry that pairs {spell(wanted)} with {options(dead_end, :only)}."
+    else => other_letters(dead_end, wanted) else why_no_letters(dead_end)
   }
 }
 
-fn bad_anagram(fodder: Letters, wanted: Letters) -> Text {
+// What a step has to do to some letter of its part, if it may not leave the part as it is.
+table required_change(operation: Operation) -> Str? {
+  :anagram => "moves"
+  :hidden  => "leaves out"
+  else     => none
+}
+
+// Says what the step can make in place of `wanted`, or returns none if it can make nothing.
+fn other_letters(dead_end: DeadEnd, wanted: Letters) -> Text? {
+  operation = dead_end.step.operation
+  possible = Set.of(dead_end.tried.flat_map(inputs => results(operation, inputs, none))).keys()
+  if possible.is_empty() { return none }
+  "can make {alternatives(possible)}, but not {spell(wanted)}.{end_remark(dead_end, wanted)}"
+}
+
+// Says why a step can make nothing at all.
+fn why_no_letters(dead_end: DeadEnd) -> Text {
+  operation = dead_end.step.operation
+  if fewest_to_choose_from(operation) is some(fewest) {
+    "needs {fewest} letters or more, and has {options(dead_end, :only)}."
+  } else if operation == :insert {
+    "needs a container of two letters or more, and has {options(dead_end, :container)}."
+  } else if operation == :delete and not deletes_everything(dead_end) {
+    "can't find {options(dead_end, :removed)}, in one piece, in {options(dead_end, :whole)}."
+  } else {
+    "leaves no letters."
+  }
+}
+
+// A deletion of TEA from TEA does find its letters, and only fails because none are left.
+fn deletes_everything(dead_end: DeadEnd) -> Bool {
+  dead_end.tried.any(inputs => inputs is [removed, whole] and removed == whole)
+}
+
+// Compares `wanted` with just the first way of making the anagram's part.
+fn bad_anagram(dead_end: DeadEnd, wanted: Letters) -> Text {
+  [[fodder], ..] = dead_end.tried else panic("an anagram has one part, with some way to make it")
   spare = left_over(fodder, wanted)
   missing = left_over(wanted, fodder)
   var differences = List<Text>()
@@ -94,9 +123,17 @@ fn bad_anagram(fodder: Letters, wanted: Letters) -> Text {
 
 fn each_letter(letters: Letters) -> Text { series(letters.map(letter => "{letter}"), "and") }
 
+// Where each part is among its step's inputs.
+table Part  | at: Size {
+  only      | 0
+  container | 1  // of an insertion
+  removed   | 0  // of a deletion
+  whole     | 1  // of a deletion
+}
+
 // Lists what one of the step's parts could be.
-fn options(dead_end: DeadEnd, part: Int) -> Text {
-  alternatives(Set.of(dead_end.tried.map(inputs => inputs[part])).keys())
+fn options(dead_end: DeadEnd, part: Part) -> Text {
+  alternatives(Set.of(dead_end.tried.map(inputs => inputs[part.at])).keys())
 }
 
 // Putting the letters beside their container is the commonest mistake in an insertion.
