@@ -88,6 +88,24 @@ pub spec fn is_about(hint: Hint, clue: Clue, worked: Worked?) -> Bool {
   }
 }
 
+// Whether a hint is neither a pattern nor a last move, and quotes nothing but the clue's own text
+// for these quotations.
+spec fn is_about_quotes(hint: Hint, quotes: [Phrase], clue: Phrase) -> Bool {
+  hint is not :pattern(_) | :last_move(_) and every quote in quoted_by(hint) {
+    is_verbatim(quote, clue) and any written in quotes { keys_in(written) == keys_in(quote) }
+  }
+}
+
+spec fn are_about_steps(stage: [Hint], steps: [read Worked], clue: Phrase) -> Bool {
+  every hint in stage {
+    any step in steps { is_about_quotes(hint, step.quotes, clue) }
+  }
+}
+
+spec fn says_each(clue: Phrase, quotes: [Phrase]) -> Bool {
+  every quote in quotes { says(keys_in(clue), keys_in(quote)) }
+}
+
 // Whether the clue has the words of the definitions, and all those that the steps quote.
 pub spec fn says_all(clue: Clue, worked: Worked?) -> Bool {
   every quote: Phrase {
@@ -134,6 +152,7 @@ fn gives_away(hint: Hint, answer: [Char]) -> Bool {
   }
 }
 
+// Returns the whole series, in order. `hints` then drops those that would give the answer away.
 fn all_hints(clue: Clue, worked: Worked?) -> List<Hint> {
   proved require says_all(clue, worked)
   claim every hint in result { is_about(hint, clue, worked) }
@@ -142,48 +161,67 @@ fn all_hints(clue: Clue, worked: Worked?) -> List<Hint> {
   }
 
   steps = worked?.in_order() else []
-  var found: List<Hint> = match clue.kind {
+  var found = definition_hints(clue)
+  if devices_hint(steps) is some(devices) { found.push(devices) }
+  found += indicator_hints(steps, clue.phrase)
+  found += source_hints(steps, clue.phrase)
+  found.push(pattern(clue.answer, at => at == 0))
+  found += piece_hints(steps, clue.phrase)
+  if worked is some(outermost) and move_of(outermost) is some(move) { found.push(:last_move(move)) }
+  if clue.answer.size > 2 { found.push(pattern(clue.answer, at => at % 2 == 0)) }
+  found
+}
+
+fn definition_hints(clue: Clue) -> List<Hint> {
+  proved require says_each(clue.phrase, clue.definitions)
+  claim every hint in result { is_about_quotes(hint, clue.definitions, clue.phrase) }
+
+  match clue.kind {
     :ordinary => [:definition(as_in_clue(clue.definitions, clue.phrase))]
     :all_in_one => [:whole_clue]
     :double_definition => [:no_wordplay, :definition(as_in_clue(clue.definitions, clue.phrase))]
   }
+}
 
-  // These are in a fixed order, so that they don't show how the steps nest.
+// The devices are in a fixed order, so that they don't show how the steps nest.
+fn devices_hint(steps: [read Worked]) -> Hint? {
   devices = Operation.all.filter(
     operation => not operation.is_source() and steps.any(step => step.operation == operation)
   )
-  if not devices.is_empty() { found.push(:devices(devices)) }
+  if devices.is_empty() { none } else { :devices(devices) }
+}
 
-  for step in reverse steps {
-    invariant every hint in found { is_about(hint, clue, worked) }
-    invariant every hint in found { hint is not :last_move(_) }
+// These go from the outermost step inward.
+fn indicator_hints(steps: [read Worked], clue: Phrase) -> List<Hint> {
+  proved require every step in steps { says_each(clue, step.quotes) }
+  claim are_about_steps(result, steps, clue)
 
-    if not step.operation.is_source() and not step.quotes.is_empty() {
-      found.push(:indicator(as_in_clue(step.quotes, clue.phrase), step.operation))
-    }
-  }
+  steps.reversed().filter_map(step => {
+    if step.operation.is_source() or step.quotes.is_empty() { return none }
+    Hint.indicator(as_in_clue(step.quotes, clue), step.operation)
+  })
+}
 
-  for step in steps {
-    invariant every hint in found { is_about(hint, clue, worked) }
-    invariant every hint in found { hint is not :last_move(_) }
+fn source_hints(steps: [read Worked], clue: Phrase) -> List<Hint> {
+  proved require every step in steps { says_each(clue, step.quotes) }
+  claim are_about_steps(result, steps, clue)
 
-    if step.operation.is_source() {
-      found.push(:source(as_in_clue(step.quotes, clue.phrase), step.operation, step.letters.size))
-    }
-  }
+  steps.filter_map(step => {
+    if not step.operation.is_source() { return none }
+    Hint.source(as_in_clue(step.quotes, clue), step.operation, step.letters.size)
+  })
+}
 
-  found.push(pattern(clue.answer, at => at == 0))
-  for step in steps {
-    invariant every hint in found { hint is not :last_move(_) }
+// The outermost step, which is the last, gets no piece, since that would be the answer itself.
+fn piece_hints(steps: [read Worked], clue: Phrase) -> List<Hint> {
+  proved require every step in steps { says_each(clue, step.quotes) }
+  claim are_about_steps(result, steps, clue)
 
-    if step.operation != :literal {
-      found.push(:piece(as_in_clue(step.quotes, clue.phrase), step.letters))
-    }
-  }
-
-  if worked is some(outermost) and move_of(outermost) is some(move) { found.push(:last_move(move)) }
-  if clue.answer.size > 2 { found.push(pattern(clue.answer, at => at % 2 == 0)) }
-  found
+  if steps.is_empty() { return [] }
+  steps[..steps.size - 1].filter_map(step => {
+    if step.operation == :literal { return none }
+    Hint.piece(as_in_clue(step.quotes, clue), step.letters)
+  })
 }
 
 fn move_of(step: Worked) -> Move? {
@@ -202,7 +240,7 @@ fn move_of(step: Worked) -> Move? {
 // Returns the clue's own text for each quotation. The workings may spell one so as to show the
 // answer, as "chocoLATE Rabbits" does.
 fn as_in_clue(quotes: [Phrase], clue: Phrase) -> List<Phrase> {
-  proved require every quote in quotes { says(keys_in(clue), keys_in(quote)) }
+  proved require says_each(clue, quotes)
   claim result.map(quote => keys_in(quote)) == quotes.map(quote => keys_in(quote))
   claim every quote in result { is_verbatim(quote, clue) }
 
