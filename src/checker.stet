@@ -53,7 +53,7 @@ pub fn check(clue: Clue, word_list: WordList) -> Findings {
   claim if result.verdict() == :wrong { not is_sound(clue, word_list) }
 
   // A clue gets a decision, unless a step keeps its letters back or there's too much to try. The
-  // limit is the one in NOTES.md.
+  // number is README.md's limit on letters.
   claim if result.verdict() == :undecided {
     clue.workings is some(workings)
       and (not states_enough(workings) or effort(workings) > 10_000_000)
@@ -91,7 +91,7 @@ pub fn check(clue: Clue, word_list: WordList) -> Findings {
     is_fair(result.coverage, keys_in(clue.phrase), quoted_words(clue))
   }
 
-  // It's finished unless the clue repeats itself past the limit in NOTES.md.
+  // It's finished unless the clue repeats itself past README.md's limit on placing.
   claim result.coverage.is_best or search_size(keys_in(clue.phrase), quoted_words(clue)) > 2_000_000
 
   claim result.fit(clue)

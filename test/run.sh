@@ -19,6 +19,22 @@ expect_text() {
 }
 
 examples=$(dirname "$0")/../examples
+readme=$(dirname "$0")/../README.md
+
+# Checks that the README shows the whole of a file, as an indented block.
+expect_in_readme() {
+  case $(cat "$readme") in
+    *"$(sed 's/^./    &/' "$1")"*) ;;
+    *) echo "README.md doesn't show: $(cat "$1")"; exit 1 ;;
+  esac
+}
+
+expect_in_readme "$examples/carpet.txt"
+for style in "" --hints; do
+  expect_exit 0 "$PROGRAM" $style "$examples/carpet.txt"
+  expect_text out 'The answer follows'
+  expect_in_readme out
+done
 
 expect_exit 0 "$PROGRAM" "$examples/words.txt" "$examples/clues.txt"
 expect_text out 'RPE inside CAT: CA(RPE)T'
