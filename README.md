@@ -118,9 +118,11 @@ be in any of the files, so the group can share one list.
 | `[outer "extremely" A]` | the first and last letters of A, which needs 3 or more: WISTFUL gives WL |
 
 A and B are steps themselves, and are called the step's *parts*. Any step may end with `= LETTERS`,
-which is then checked. Those shown with it need it, unless they're outermost. The words that call
-for a step, such as "mixed" or "back", are its *indicator*. An indicator may be in pieces, as in
-`[insert "put" "in" A into B]`, and a join may have one too, as in `[join "with" A B]`.
+which is then checked. Those shown with it need it, unless they're outermost, or else the clue is
+left undecided.
+
+The words that call for a step, such as "mixed" or "back", are its *indicator*. An indicator may be
+in pieces, as in `[insert "put" "in" A into B]`, and a join may have one, as in `[join "with" A B]`.
 
 A homophone needs an entry of its own kind:
 
@@ -173,8 +175,9 @@ definition that's also the wordplay would use its words twice.
     definition: "not seeing"
     definition: "window covering"
 
-A double definition has two or more definition quotations, and no `workings:` line. The synonym list
-has to give the answer for every one.
+A double definition has two or more definition quotations, and no `workings:` line. They may share a
+`definition:` line, but each is a whole definition, and the synonym list has to give the answer for
+every one.
 
 | Kind | The explanation says | The first hint is |
 |-|-|-|
@@ -188,8 +191,8 @@ only one quotation is a mistake in syntax.
 
 The hints go from the gentlest to the strongest, in this order:
 
-1. The first says where the definition is.
-2. The next names the kinds of wordplay, without saying how they nest.
+1. The opening says where the definition is.
+2. One hint names the kinds of wordplay, without saying how they nest.
 3. One hint points out each indicator, from the outermost step inward.
 4. One hint points out each literal, synonym and abbreviation.
 5. A pattern shows the answer's first letter.
@@ -224,8 +227,9 @@ three, and `= CAT; DOG` gives only CATDOG.
 Its numbers may be parted by a comma, any kind of dash or apostrophe, or spaces alone: (7), (4,3),
 (4-3), (1'5) or (4 3). An apostrophe may also stand straight before or after any number, as in
 (6',3), (4-'1'-4) or ('3). A length may end with a comma, one word or number, and `words` in any
-case, as in (7, two words) or (7, 2 words). That ending is neither added up nor checked. Anything
-else in brackets, such as (4,,3), (4,',3) or (7, one word), is among the clue's words.
+case, as in (7, two words), (7, 2 words) or even (7, 2' words). That ending is neither added up nor
+checked. Anything else in brackets, such as (4,,3), (4,',3) or (7, one word), is among the clue's
+words.
 
 **Pasted text.** A line ends at LF, CR LF, a lone CR, U+000B, U+000C, U+0085, U+2028 or U+2029, in
 any mix. Line numbers in messages count each ending once. Unicode's format characters (category Cf),
